@@ -1,0 +1,162 @@
+// One story's headlines, how far its trial has come, and what the front page should show for it.
+// Headlines are numbered from 1, in the order that the editor gave them.
+import unicode
+
+pub type Stage = queued | starting | running(since: Moment) | ended(Outcome)
+
+// Each outcome holds the headline that stays on the page. There's none if all were withdrawn.
+pub type Outcome = winner(Int) | overridden(Int?) | no_clear_difference(Int)
+
+pub type Change =
+  | withdraw(Int)
+  | override(Int)
+  | admit                              // The trial gets a slot.
+  | confirm(version: Int, at: Moment)  // The publisher has accepted this version of the shares.
+  | retire(Int)
+  | expire  // The trial's time is up.
+
+pub table Refusal   | message: LogLine {
+  too_few_headlines | "a trial needs at least two headlines"
+  blank_headline    | "a headline can't be blank"
+  repeated_headline | "two of the headlines are the same"
+  no_such_headline  | "the story has no headline with that number"
+  was_withdrawn     | "that headline was withdrawn"
+  out_of_turn       | "the trial isn't at the stage for that"
+}
+
+pub type Story {
+  pub readonly texts: List<Text>,
+  pub readonly withdrawn: Set<Int> = Set(),
+  pub readonly retired: Set<Int> = Set(),
+  pub readonly stage: Stage = :queued,
+  // This goes up whenever the headlines to show change.
+  pub readonly version: Int = 1,
+  pub readonly confirmed_version: Int = 0,
+  // The version as of an editor's last withdrawal or override.
+  edited_version: Int = 0,
+}
+  claim if @stage is :ended(outcome) and outcome.headline() is some(kept) {
+    1 <= kept <= @texts.size and not @withdrawn.has(kept)
+  }
+
+pub fn Outcome.headline(self) -> Int? {
+  match self {
+    :winner(number) | :no_clear_difference(number) => number
+    :overridden(number) => number
+  }
+}
+
+// Two headlines can't have the same text, or withdrawing one would leave its words on the page.
+pub fn Story.new(headlines: [Text]) -> Story {
+  texts: List<Text> = headlines.map(text => copy unicode.trim(text))
+  if texts.size < 2 { fail Refusal.too_few_headlines }
+  if texts.any(text => text.is_empty()) { fail Refusal.blank_headline }
+  if Set.of(texts).size < texts.size { fail Refusal.repeated_headline }
+  Story { texts }
+}
+
+pub fn Story.has_headline(self, number: Int) -> Bool { 1 <= number <= @texts.size }
+
+fn Story.not_withdrawn(self) -> List<Int> {
+  var numbers = List<Int>()
+  for index in 0..@texts.size {
+    if not @withdrawn.has(index + 1) { numbers.push(index + 1) }
+  }
+
+  numbers
+}
+
+// Returns the headlines that are neither withdrawn nor retired.
+pub fn Story.contenders(self) -> List<Int> {
+  @not_withdrawn().filter(number => not @retired.has(number))
+}
+
+// Returns the headlines that should be on the page. They share the story's traffic equally.
+pub fn Story.shown(self) -> List<Int> {
+  claim every number in result { @has_headline(number) and not @withdrawn.has(number) }
+
+  match @stage {
+    :queued => copy @contenders().first_items(1)
+    :starting | :running(_) => @contenders()
+    :ended(outcome) => if outcome.headline() is some(kept) { [kept] } else { [] }
+  }
+}
+
+pub fn Story.holds_slot(self) -> Bool { @stage is :starting | :running(_) }
+pub fn Story.needs_publishing(self) -> Bool { @confirmed_version < @version }
+
+// Returns true if the page may still show something that an editor has ruled out.
+pub fn Story.is_urgent(self) -> Bool { @confirmed_version < @edited_version }
+
+// Returns the story as it is after the change.
+pub fn Story.after(self, change: Change) -> Story fails Refusal {
+  // A withdrawal is recorded, and nothing undoes it or gives its number another text.
+  claim if succeeds and change is :withdraw(number) { result.withdrawn.has(number) }
+  claim if succeeds {
+    result.texts == @texts and result.withdrawn.has_all(@withdrawn)
+  }
+
+  // Only admission takes a slot.
+  claim if succeeds and result.holds_slot() { @holds_slot() or change is :admit }
+
+  var next = match change {
+    :withdraw(number) => @after_withdrawal(number)
+    :override(number) => @after_override(number)
+    :admit => @after_admission()
+    :confirm(version, at) => @after_confirmation(version, at)
+    :retire(number) => @after_retirement(number)
+    :expire => @after_expiry()
+  }
+
+  if next.shown() != @shown() { next.version += 1 }
+  if change is :withdraw(_) | :override(_) { next.edited_version = next.version }
+  next
+}
+
+fn Story.after_withdrawal(self, number: Int) -> Story {
+  if not @has_headline(number) { fail Refusal.no_such_headline }
+
+  // An editor who leaves nothing to compare, or removes the trial's result, has decided it.
+  others = @contenders().filter(other => other != number)
+  is_decided = if @stage is :ended(outcome) {
+    outcome.headline() == number
+  } else {
+    others.size < 2
+  }
+
+  fallback = others.first() else @not_withdrawn().first_where(other => other != number)
+  stage: Stage = if is_decided { :ended(:overridden(fallback)) } else { @stage }
+  Story { ..self, withdrawn: @withdrawn.union(Set.of([number])), stage }
+}
+
+fn Story.after_override(self, number: Int) -> Story {
+  if not @has_headline(number) { fail Refusal.no_such_headline }
+  if @withdrawn.has(number) { fail Refusal.was_withdrawn }
+  Story { ..self, stage: :ended(:overridden(number)) }
+}
+
+fn Story.after_admission(self) -> Story {
+  if @stage is not :queued { fail Refusal.out_of_turn }
+  Story { ..self, stage: :starting }
+}
+
+// The trial's clock starts once its split is on the page. Until then one headline had all the
+// traffic, and counting that would compare the headlines over different times.
+fn Story.after_confirmation(self, version: Int, at: Moment) -> Story {
+  if version > @version { fail Refusal.out_of_turn }
+  stage: Stage = if @stage is :starting and version == @version { :running(at) } else { @stage }
+  Story { ..self, stage, confirmed_version: max(version, @confirmed_version) }
+}
+
+fn Story.after_retirement(self, number: Int) -> Story {
+  if @stage is not :running(_) or not @contenders().has(number) { fail Refusal.out_of_turn }
+  others = @contenders().filter(other => other != number)
+  stage: Stage = if others is [last] { :ended(:winner(last)) } else { @stage }
+  Story { ..self, retired: @retired.union(Set.of([number])), stage }
+}
+
+fn Story.after_expiry(self) -> Story {
+  if @stage is not :running(_) { fail Refusal.out_of_turn }
+  first = @contenders().first() else panic("a running trial has at least two contenders")
+  Story { ..self, stage: :ended(:no_clear_difference(first)) }
+}

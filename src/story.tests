@@ -1,0 +1,88 @@
+const noon = Moment.from_ms(1_800_000_000_000)
+
+fn story_after(changes: [Change]) -> Story {
+  var story = Story.new(["A", "B", "C"])
+  for change in changes { story = story.after(change) }
+  story
+}
+
+fn trial_after(changes: List<Change>) -> Story {
+  start: List<Change> = [:admit, :confirm(2, noon)]
+  story_after(start + changes)
+}
+
+test "a story needs two or more different headlines" {
+  expect Story.new(["A"]) fails :too_few_headlines
+  expect Story.new(["A", " "]) fails :blank_headline
+  expect Story.new(["A", "B", " A "]) fails :repeated_headline
+}
+
+test "a queued story shows its first headline, and a trial shows all of them" {
+  expect story_after([]).shown() == [1]
+  expect story_after([:withdraw(1)]).shown() == [2]
+  expect story_after([:admit]).shown() == [1, 2, 3]
+}
+
+test "a trial starts only when the publisher has its split" {
+  expect story_after([:admit, :confirm(1, noon)]).stage == :starting
+  expect story_after([:admit, :confirm(2, noon)]).stage == :running(noon)
+  expect trial_after([:retire(1), :confirm(3, noon + 1m)]).stage == :running(noon)
+}
+
+test "the last headline that isn't retired wins" {
+  expect trial_after([:retire(1)]).shown() == [2, 3]
+  expect trial_after([:retire(1), :retire(3)]).stage == :ended(:winner(2))
+  expect trial_after([:withdraw(1), :retire(3)]).stage == :ended(:winner(2))
+}
+
+test "when time is up, the editor's first contender stays" {
+  expect trial_after([:retire(1), :expire]).stage == :ended(:no_clear_difference(2))
+}
+
+test "an editor can choose any headline that wasn't withdrawn, at any time" {
+  expect story_after([:override(3)]).stage == :ended(:overridden(3))
+  expect trial_after([:retire(1), :retire(2), :override(1)]).shown() == [1]
+  expect trial_after([:withdraw(1), :override(1)]) fails :was_withdrawn
+  expect trial_after([:override(4)]) fails :no_such_headline
+  expect trial_after([:withdraw(0)]) fails :no_such_headline
+}
+
+test "a headline that's left by withdrawals isn't called a winner" {
+  expect trial_after([:retire(1), :withdraw(2)]).stage == :ended(:overridden(3))
+  expect trial_after([:retire(1), :retire(2), :withdraw(3)]).stage == :ended(:overridden(1))
+  expect trial_after([:retire(1), :retire(2), :withdraw(1)]).stage == :ended(:winner(3))
+  expect trial_after([:withdraw(1), :withdraw(2), :withdraw(3)]).shown().is_empty()
+}
+
+test "withdrawing a retired headline is urgent only if it may still be on the page" {
+  expect not trial_after([:retire(1)]).is_urgent()
+  expect trial_after([:retire(1), :withdraw(1)]).is_urgent()
+  expect not trial_after([:retire(1), :confirm(3, noon), :withdraw(1)]).is_urgent()
+}
+
+type Number = Int where 0 <= it <= 4
+type Step = withdraw(Number) | override(Number) | retire(Number) | admit | confirm | expire
+
+test "whatever happens, the page has a headline to show, and each version means one thing" (
+  steps: List<Step>,
+  has_started: Bool,
+) {
+  var story = if has_started { trial_after([]) } else { story_after([]) }
+  var versions = Map<Int, List<Int>>()
+  for step in steps {
+    change: Change = match step {
+      :withdraw(number) => :withdraw(number)
+      :override(number) => :override(number)
+      :retire(number) => :retire(number)
+      :admit => :admit
+      :confirm => :confirm(story.version, noon)
+      :expire => :expire
+    }
+
+    had_ended = story.stage is :ended(_)
+    story = story.after(change) catch _ { continue }
+    expect story.shown().is_empty() == (story.withdrawn.size == 3)
+    expect versions.get_or_insert(story.version, story.shown()) == story.shown()
+    expect story.stage is :ended(_) or (not had_ended and story.contenders().size >= 2)
+  }
+}
