@@ -1,5 +1,6 @@
 // One story's headlines, how far its trial has come, and what the front page should show for it.
 // Headlines are numbered from 1, in the order that the editor gave them.
+import json { Json }
 import unicode
 
 pub type Stage = queued | starting | running(since: Moment) | ended(Outcome)
@@ -15,7 +16,11 @@ pub type Change =
   | retire(Int)
   | expire  // The trial's time is up.
 
+pub Change is Json
+
 pub table Refusal   | message: LogLine {
+  no_such_story     | "there's no such story"
+  story_exists      | "that story was already submitted"
   too_few_headlines | "a trial needs at least two headlines"
   blank_headline    | "a headline can't be blank"
   repeated_headline | "two of the headlines are the same"

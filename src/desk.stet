@@ -1,0 +1,60 @@
+// The editors' commands. They work whether or not the worker is running.
+import io
+import printf
+import ./journal { Action, Entry, Journal }
+import ./story { Change, Refusal, Story }
+
+fn record(folder: Path, id: Str, action: Action) {
+  var log = Journal.new(folder)
+  _ = log.record(_ => Entry { at: Clock.now(), story: id, action })
+}
+
+pub fn submit(folder: Path, id: Str, headlines: List<Text>) {
+  io.make_folders(folder)
+  record(folder, id, :submit(headlines))
+}
+
+// Records a withdrawal or an override.
+pub fn amend(folder: Path, id: Str, change: Change) { record(folder, id, :change(change)) }
+
+// Describes one story, or else all of them.
+pub fn status(folder: Path, only: Text?) -> Text {
+  var log = Journal.new(folder)
+  log.refresh()
+  if only is some(id) {
+    return describe(id, log.stories.get(id) else fail Refusal.no_such_story)
+  }
+
+  log.stories.map((id, each) => describe(id, each)).join("")
+}
+
+pub fn describe_stage(stage: story.Stage) -> Text {
+  match stage {
+    :queued => "queued"
+    :starting => "starting"
+    :running(since) => "running since {since}"
+    :ended(:winner(number)) => "headline {number} won"
+    :ended(:overridden(some(number))) => "editor's override, headline {number} stays"
+    :ended(:overridden(none)) => "editor's override, no headline is left"
+    :ended(:no_clear_difference(number)) => "no clear difference, headline {number} stays"
+  }
+}
+
+fn describe(id: Str, item: Story) -> Text {
+  note = if item.needs_publishing() { " (not published yet)" } else { "" }
+  var report = "{printf.replace_control_chars(id)}: {describe_stage(item.stage)}{note}\n"
+  for index, text in item.texts {
+    number = index + 1
+    report.add("  {number}. {standing(item, number).pad_end(9)}  ")
+    report.add("{printf.replace_control_chars(text)}\n")
+  }
+
+  report
+}
+
+fn standing(item: Story, number: Int) -> Text {
+  shown = item.shown()
+  if shown.has(number) { return "{(100.0 / F64(shown.size)).to_fixed(0)}%" }
+  if item.withdrawn.has(number) { return "withdrawn" }
+  if item.retired.has(number) { "retired" } else { "0%" }
+}

@@ -1,0 +1,89 @@
+// The journal has a line of JSON for each thing that an editor or the worker did. It's the only
+// saved state, and it's how they hear from each other. Each reader replays it into its own stories.
+import io
+import json { Json }
+import ./story { Change, Refusal, Story }
+
+pub type Action = submit(List<Text>) | change(Change)
+pub data Entry { at: Moment, story: Text, action: Action }
+
+Entry is Json { is_saved = true }
+
+pub type Damage = bad_line(Int) | rewritten
+
+pub Damage is Shown {
+  fn text(self) -> LogLine {
+    match self {
+      :bad_line(number) => "line {number} of the journal is damaged"
+      :rewritten => "the journal was replaced or edited while it was in use"
+    }
+  }
+}
+
+// The stories by their ids, in the order that they were submitted.
+pub type Stories = Map<Text, Story>
+
+pub type Journal {
+  path: Path,
+  pub readonly stories: Stories = Map(),
+  line_count: Int = 0,
+  end: Size = 0,  // Where the last line that was read ends.
+  bookmark: io.Bookmark? = none,
+}
+
+// Nothing is read until the first `refresh` or `record`.
+pub fn Journal.new(folder: Path) -> Journal { Journal { path: "{folder}/journal.jsonl" } }
+
+// Takes in what others have recorded.
+pub fn Journal.refresh(edit self) { _ = @record(_ => none) }
+
+// Takes in what others have recorded, and then records the entry that `decide` returns, if any.
+// Nobody else can record in between. Returns true once the entry is on the disk.
+pub fn Journal.record(edit self, decide: fn(Stories) -> Entry?) -> Bool {
+  var log = io.open_appender(@path, @bookmark.take())
+  if log.change is :other and @end > 0 { fail Damage.rewritten }
+  if log.change is not :same { @catch_up(edit log) }
+  decision = decide(@stories)
+  if decision is some(entry) {
+    next = story_after(@stories, entry)
+    log.add("{json.encode(entry)}\n")
+    log.sync()
+    @stories[entry.story] = next
+    (@line_count, @end) = (@line_count + 1, log.size)
+  }
+
+  @bookmark = log.into_bookmark()
+  decision is not none
+}
+
+fn Journal.catch_up(edit self, edit log: io.Appender) {
+  var unread = List<u8>()
+  log.file.read_with(at: @end, piece => unread.extend(piece))
+  var rest = unread[..]
+  while rest.cut('\n') is (line, some(after)) {
+    // A power cut can leave zeros in the line that was being written, which nobody has acted on.
+    if after.is_empty() and line.has(0) { break }
+    @replay(line) catch _ { fail Damage.bad_line(@line_count + 1) }
+    (@line_count, @end) = (@line_count + 1, @end + line.size + 1)
+    rest = after
+  }
+
+  log.cut_to(@end)
+
+  // A writer may have been killed before its sync. Acting on a line that a power cut then took back
+  // would give one version number to two different sets of shares.
+  log.sync()
+}
+
+fn Journal.replay(edit self, line: [u8]) {
+  entry = json.decode_saved<Entry>(line)
+  @stories[entry.story] = story_after(@stories, entry)
+}
+
+fn story_after(stories: Stories, entry: Entry) -> Story fails Refusal {
+  match entry.action {
+    :submit(_) if stories.has(entry.story) => fail Refusal.story_exists
+    :submit(headlines) => Story.new(headlines)
+    :change(change) => (stories.get(entry.story) else fail Refusal.no_such_story).after(change)
+  }
+}
