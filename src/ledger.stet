@@ -1,0 +1,63 @@
+// Merges one trial's views and clicks, and counts each view once its waiting period is over.
+
+pub data Placement { headline: Int, position: Int }
+pub data View { at: Moment, placement: Placement }
+pub data Tally { views: Int = 0, clicks: Int = 0 }
+
+// What has arrived under one view's id. `clicked_at` is the time of its earliest click.
+pub data Visit { view: View? = none, clicked_at: Moment? = none, is_counted: Bool = false }
+
+type Due { at: Moment, id: Text }
+
+// Visits are kept for the whole trial, so that a copy is recognized however late it comes.
+pub type Ledger {
+  pub readonly wait: Duration,
+  pub readonly visits: Map<Text, Visit> = Map(),
+  pub readonly tallies: Map<Placement, Tally> = Map(),
+  waiting: Heap<Due> = Heap(),
+}
+
+fn is_earlier(a: Due, b: Due) -> Bool { a.at < b.at }
+
+// A click may be stamped before its view, since they can come from servers whose clocks differ.
+fn Visit.earns_click(self, wait: Duration) -> Bool {
+  @view is some(view) and @clicked_at is some(clicked) and clicked < view.at + wait
+}
+
+pub fn Ledger.new(wait: Duration) -> Ledger { Ledger { wait } }
+
+// The first view with an id is the one that counts.
+pub fn Ledger.add_view(edit self, id: Str, view: View) {
+  edit visit = @visits.get_or_insert(id, Visit {})
+  if visit.view is not none { return }
+  visit.view = view
+  @waiting.push(Due { at: view.at + @wait, id }, is_earlier)
+}
+
+pub fn Ledger.add_click(edit self, id: Str, at: Moment) {
+  edit visit = @visits.get_or_insert(id, Visit {})
+  had_click = visit.earns_click(@wait)
+  visit.clicked_at = min(at, visit.clicked_at else at)
+
+  // The click was made in time, but its server was out of reach when the view was counted.
+  if visit.is_counted and not had_click and visit.earns_click(@wait) and visit.view is some(view) {
+    @tallies.get_or_insert(view.placement, Tally {}).clicks += 1
+  }
+}
+
+// Counts the views whose waiting period is over, given that all clicks before `horizon` are in.
+pub fn Ledger.settle(edit self, horizon: Moment) {
+  while @waiting.peek() is some(next) and next.at <= horizon {
+    due = @waiting.pop(is_earlier) else panic("the heap has an item")
+    @count(due.id)
+  }
+}
+
+fn Ledger.count(edit self, id: Str) {
+  edit visit = @visits[id]
+  view = visit.view else panic("only views wait")
+  visit.is_counted = true
+  edit tally = @tallies.get_or_insert(view.placement, Tally {})
+  tally.views += 1
+  if visit.earns_click(@wait) { tally.clicks += 1 }
+}
