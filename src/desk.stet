@@ -1,8 +1,10 @@
 // The editors' commands. They work whether or not the worker is running.
+import error
 import io
 import printf
 import ./journal { Action, Entry, Journal }
-import ./story { Change, Refusal, Story }
+import ./publisher
+import ./story { Refusal, Story }
 
 fn record(folder: Path, id: Str, action: Action) {
   var log = Journal.new(folder)
@@ -14,8 +16,17 @@ pub fn submit(folder: Path, id: Str, headlines: List<Text>) {
   record(folder, id, :submit(headlines))
 }
 
-// Records a withdrawal or an override.
-pub fn amend(folder: Path, id: Str, change: Change) { record(folder, id, :change(change)) }
+// Returns only when no request that has this headline is still being sent.
+pub fn withdraw(folder: Path, id: Str, number: Int) {
+  record(folder, id, :change(:withdraw(number)))
+  _lock = publisher.lock_sending(folder, publisher.request_timeout * 6) catch e {
+    fail error.other("the withdrawal is recorded, but the worker may be sending the headline: {e}")
+  }
+}
+
+pub fn override(folder: Path, id: Str, number: Int) {
+  record(folder, id, :change(:override(number)))
+}
 
 // Describes one story, or else all of them.
 pub fn status(folder: Path, only: Text?) -> Text {

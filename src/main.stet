@@ -3,6 +3,7 @@ import cli
 import io
 import ./desk
 import ./story
+import ./worker
 
 // Compares the headlines of news stories on live traffic.
 data Options {
@@ -11,6 +12,7 @@ data Options {
 }
 
 type Command =
+  | run(worker.Options)                            // run the trials, until stopped
   | submit(story: StoryId, headlines: List<Text>)  // queue a trial of these headlines
   | withdraw(story: StoryId, number: Int)          // never send this headline out again
   | override(story: StoryId, number: Int)          // end the trial with this headline
@@ -22,9 +24,10 @@ Options is cli.Cli { dir as "--dir FOLDER", command as "COMMAND" }
 
 fn run(folder: Path, command: Command) {
   match command {
+    :run(options) => worker.run(folder, options)
     :submit(id, headlines) => desk.submit(folder, id, headlines)
-    :withdraw(id, number) => desk.amend(folder, id, :withdraw(number))
-    :override(id, number) => desk.amend(folder, id, :override(number))
+    :withdraw(id, number) => desk.withdraw(folder, id, number)
+    :override(id, number) => desk.override(folder, id, number)
     :status(id) => io.write_stdout(desk.status(folder, id))
   }
 }
@@ -34,6 +37,8 @@ fn main() -> u8 {
   run(options.dir?.path() else "trials", options.command) catch e {
     return match e {
       story.Refusal(refusal) => io.report(1, "headlines: {refusal.message}")
+      worker.AlreadyRunning(_) => io.report(1, "headlines: another worker is using that folder")
+      worker.BadSetting(setting) => io.report(2, "headlines: {setting.message}")
       else => io.report(3, "headlines: {e}")
     }
   }

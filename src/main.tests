@@ -19,10 +19,8 @@ fn refused(message: Str) -> CommandResult {
 }
 
 fn add_to_journal(text: Str) {
-  write_file(
-    journal_path,
-    ((read_file(journal_path) else panic("a story was submitted")).bytes) + text,
-  )
+  before = read_file(journal_path) else panic("a story was submitted")
+  write_file(journal_path, "{before}{text}")
 }
 
 test "status shows what editors have done" {

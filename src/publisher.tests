@@ -1,0 +1,101 @@
+// These tests run the real worker against the fake publisher in site.tests.
+import server/scenarios {
+  Behavior, Peers, checkpoint, peer_address, run_command, set_peer, set_peer_behavior, wait,
+}
+import ./main
+import ./site { Site, editor, start_worker }
+
+with scenarios
+with Peers = Site {}
+
+fn with_site(scene: fn()) {
+  _ = peer_address("publisher")
+  scenarios.run(main.main, autostart: false, settings: ["PUBLISHER_TOKEN=token"], scene)
+}
+
+// Returns the texts of the headlines that a story has on the page.
+fn on_page(id: Str) -> Text {
+  update = site.page_at(Peers.received, id, Clock.now()) else return "nothing yet"
+  update.shares.map(share => share.text).join(" ")
+}
+
+test "stories are published in order and at the pace, and editors' decisions go first" {
+  with_site(() => {
+    for id in ["a", "b", "c", "d"] { editor("submit {id} A B") }
+    editor("override c 2")
+    _ = start_worker()
+    wait(9s)
+    expect Peers.received.map(one => one.update.story) == ["c", "a", "b", "d"]
+    expect on_page("c") == "B" and not run_command("status c").stdout.contains("not published")
+  })
+}
+
+test "a headline that's withdrawn while it waits to be retried is never sent" {
+  with_site(() => {
+    set_peer("publisher", :status(503))
+    editor("submit storm A B")
+    _ = start_worker()
+    wait(5s)
+    editor("withdraw storm 1")
+    Peers.banned.add("A")
+    set_peer("publisher", :ok)
+    wait(5s)
+    expect on_page("storm") == "B"
+    editor("withdraw storm 2")
+    wait(5s)
+    expect on_page("storm") == ""
+  })
+}
+
+test "a withdrawal waits for a request that's under way" {
+  with_site(() => {
+    set_peer("publisher", :slow(3s))
+    editor("submit storm A B")
+    _ = start_worker()
+    wait(2.5s)
+    editor("withdraw storm 1")
+    expect Peers.received.size == 1
+    Peers.banned.add("A")
+    wait(10s)
+    expect on_page("storm") == "B"
+  })
+}
+
+test "the publisher's Retry-After is obeyed" {
+  with_site(() => {
+    limited = Behavior { response: :status(429), headers: [("retry-after", "20")] }
+    set_peer_behavior("publisher", limited)
+    editor("submit storm A B")
+    since = checkpoint()
+    _ = start_worker()
+    wait(21s)
+    expect since.outgoing_calls("POST /shares").size == 1
+    wait(3s)
+    expect since.outgoing_calls("POST /shares").size == 2
+  })
+}
+
+test "restarts don't get around the pace, and nothing confirmed is sent twice" {
+  with_site(() => {
+    for id in ["a", "b", "c"] { editor("submit {id} A B") }
+    for _ in 0..5 {
+      process = start_worker()
+      wait(2.5s)
+      process.signal(:kill)
+    }
+
+    updates = Peers.received.map(one => (one.update.story, one.update.version))
+    expect Set.of(updates).size == updates.size and on_page("c") != "nothing yet"
+  })
+}
+
+test "a second worker, or one with a bad setting, doesn't start" {
+  with_site(() => {
+    first = start_worker()
+    wait(1s)
+    expect start_worker().wait_for_exit(1s) == 1
+    expect start_worker("--pace 1ms").wait_for_exit(1s) == 2
+    expect start_worker("--publisher nonsense").wait_for_exit(1s) == 2
+    expect first.exit_code() is none
+  })
+}
