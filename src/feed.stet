@@ -1,0 +1,74 @@
+// Reads one server's views and clicks. README.md describes what a server has to send.
+import error
+import json { Json }
+import tasks
+import web
+
+pub const request_timeout = 10s
+const poll_interval = 1s
+
+// A server's clock may be this far ahead of ours. Trusting a time far in the future would skip all
+// of its events until then.
+pub const max_skew = 1m
+
+// Milliseconds since 1970, up to the end of the year 9999.
+pub type Millis = Int where 0 <= it < 253_402_300_800_000
+pub type ViewId = Text where not it.is_empty()
+
+pub type Event = view(View) | click(Click)
+pub data View { story: Text, view: ViewId, at: Millis, headline: Int, position: Int }
+pub data Click { story: Text, view: ViewId, at: Millis }
+
+pub Event is Json { tag = :member("type") }
+
+// Events are decoded one by one, so that a bad one doesn't block the server's feed forever.
+data RawPage is Json { events: List<json.RawJson>, until: Millis, more: Bool = false }
+data Page { events: List<Event>, malformed: Size, until: Moment, has_more: Bool }
+
+// What one request brought: every event before a time, or else nothing for a while.
+pub type Report = advanced(List<Event>, until: Moment) | stalled(Duration)
+
+fn read_page(raw: RawPage, now: Moment) -> Page {
+  until = Moment.from_ms(raw.until)
+  if until > now + max_skew { fail error.other("its clock is too far ahead") }
+  events = raw.events.filter_map(event => event.decode<Event>() catch _ { none })
+  Page { events, malformed: raw.events.size - events.size, until, has_more: raw.more }
+}
+
+pub type Feed {
+  name: Text,
+  api: web.Client,
+  reached: Moment = Moment.epoch(),
+  is_failing: Bool = false,
+  has_backlog: Bool = true,
+}
+
+pub fn Feed.new(name: Str, api: web.Client) -> Feed { Feed { name, api } }
+
+// Waits until it's time to ask again, and reads on, skipping anything before `needed_from`.
+pub fn Feed.poll(edit self, needed_from: Moment) -> Report {
+  began = Clock.monotonic()
+  if not replace(edit @has_backlog, false) { _ = tasks.sleep(poll_interval) }
+  if take @fetch(max(@reached, needed_from)) is some(page) and page.until > @reached {
+    if page.malformed > 0 {
+      Log.line("{@name}: skipped {page.malformed} malformed events")
+    }
+
+    (@reached, @has_backlog) = (page.until, page.has_more)
+    return :advanced(page.events, @reached)
+  }
+
+  :stalled(Clock.monotonic() - began)
+}
+
+// Logs only the first of a run of failures.
+fn Feed.fetch(edit self, from: Moment) -> Page? {
+  page = read_page(@api.get_json<RawPage>("/events?from={from.ms()}"), Clock.now()) catch e {
+    if not @is_failing and not tasks.is_canceled() { Log.line("{@name}: can't read events: {e}") }
+    @is_failing = true
+    return none
+  }
+
+  if replace(edit @is_failing, false) { Log.line("{@name}: answering again") }
+  page
+}

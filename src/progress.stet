@@ -1,0 +1,40 @@
+// Tracks how far each server's events have been read. A click can come from any server, so a view's
+// waiting period is over only when the slowest of them has been read past its end.
+
+pub data Server { reached: Moment = Moment.epoch(), is_stuck: Bool = false, silence: Duration = 0s }
+
+pub type Progress { pub readonly patience: Duration, pub readonly servers: List<Server> }
+
+pub fn Progress.new(server_count: Size, patience: Duration) -> Progress {
+  Progress { patience, servers: List.filled(server_count, Server {}) }
+}
+
+// Notes that all of a server's events before `reached` are in. If it had been left out, it's waited
+// for again, so that its old views aren't counted ahead of their clicks.
+pub fn Progress.advance(edit self, index: Size, reached: Moment) {
+  @servers[index] = Server { reached }
+}
+
+// Notes that this much time was spent on a server in vain. That's held against it only while
+// another is answering, so an outage of the worker's own network leaves nobody out.
+pub fn Progress.stall(edit self, index: Size, time: Duration) {
+  @servers[index].is_stuck = true
+  if @servers.any(server => not server.is_stuck) { @servers[index].silence += time }
+}
+
+pub fn Progress.is_left_out(self, index: Size) -> Bool { @servers[index].silence > @patience }
+
+// Returns the time before which every event is in, apart from those of servers that are left out.
+pub fn Progress.horizon(self, now: Moment) -> Moment {
+  claim result <= now
+  claim every server in @servers { server.silence > @patience or result <= server.reached }
+  claim result == now
+    or any server in @servers { server.silence <= @patience and result == server.reached }
+
+  var earliest = now
+  for server in @servers {
+    if server.silence <= @patience { earliest = min(earliest, server.reached) }
+  }
+
+  earliest
+}
