@@ -21,6 +21,13 @@ pub data Click { story: Text, view: ViewId, at: Millis }
 
 pub Event is Json { tag = :member("type") }
 
+pub fn Event.story(self) -> Str {
+  match self {
+    :view(view) => view.story
+    :click(click) => click.story
+  }
+}
+
 // Events are decoded one by one, so that a bad one doesn't block the server's feed forever.
 data RawPage is Json { events: List<json.RawJson>, until: Millis, more: Bool = false }
 data Page { events: List<Event>, malformed: Size, until: Moment, has_more: Bool }
@@ -36,14 +43,14 @@ fn read_page(raw: RawPage, now: Moment) -> Page {
 }
 
 pub type Feed {
-  name: Text,
+  number: Int,  // Which --server this is, counting from 1.
   api: web.Client,
   reached: Moment = Moment.epoch(),
   is_failing: Bool = false,
   has_backlog: Bool = true,
 }
 
-pub fn Feed.new(name: Str, api: web.Client) -> Feed { Feed { name, api } }
+pub fn Feed.new(number: Int, api: web.Client) -> Feed { Feed { number, api } }
 
 // Waits until it's time to ask again, and reads on, skipping anything before `needed_from`.
 pub fn Feed.poll(edit self, needed_from: Moment) -> Report {
@@ -51,7 +58,7 @@ pub fn Feed.poll(edit self, needed_from: Moment) -> Report {
   if not replace(edit @has_backlog, false) { _ = tasks.sleep(poll_interval) }
   if take @fetch(max(@reached, needed_from)) is some(page) and page.until > @reached {
     if page.malformed > 0 {
-      Log.line("{@name}: skipped {page.malformed} malformed events")
+      Log.line("server {@number}: skipped {page.malformed} malformed events")
     }
 
     (@reached, @has_backlog) = (page.until, page.has_more)
@@ -64,11 +71,14 @@ pub fn Feed.poll(edit self, needed_from: Moment) -> Report {
 // Logs only the first of a run of failures.
 fn Feed.fetch(edit self, from: Moment) -> Page? {
   page = read_page(@api.get_json<RawPage>("/events?from={from.ms()}"), Clock.now()) catch e {
-    if not @is_failing and not tasks.is_canceled() { Log.line("{@name}: can't read events: {e}") }
+    if not @is_failing and not tasks.is_canceled() {
+      Log.line("server {@number}: can't read events: {e}")
+    }
+
     @is_failing = true
     return none
   }
 
-  if replace(edit @is_failing, false) { Log.line("{@name}: answering again") }
+  if replace(edit @is_failing, false) { Log.line("server {@number}: answering again") }
   page
 }

@@ -1,6 +1,6 @@
 fn reports(bodies: [Text]) -> List<Report> {
   var http = web.FakeHttp { replies: bodies.map(body => web.reply(200, body)) }
-  var feed = Feed.new("server", web.Client { site: web.site("https://server.example") })
+  var feed = Feed.new(1, web.Client { site: web.site("https://server.example") })
   with Http = edit http { bodies.map(_ => feed.poll(Moment.epoch())) }
 }
 

@@ -38,8 +38,8 @@ pub fn Journal.new(folder: Path) -> Journal { Journal { path: "{folder}/journal.
 pub fn Journal.refresh(edit self) { _ = @record(_ => none) }
 
 // Takes in what others have recorded, and then records the entry that `decide` returns, if any.
-// Nobody else can record in between. Returns true once the entry is on the disk.
-pub fn Journal.record(edit self, decide: fn(Stories) -> Entry?) -> Bool {
+// Nobody else can record in between. Returns the entry once it's on the disk.
+pub fn Journal.record(edit self, decide: fn(Stories) -> Entry?) -> Entry? {
   var log = io.open_appender(@path, @bookmark.take())
   if log.change is :other and @end > 0 { fail Damage.rewritten }
   if log.change is not :same { @catch_up(edit log) }
@@ -53,7 +53,7 @@ pub fn Journal.record(edit self, decide: fn(Stories) -> Entry?) -> Bool {
   }
 
   @bookmark = log.into_bookmark()
-  decision is not none
+  decision
 }
 
 fn Journal.catch_up(edit self, edit log: io.Appender) {

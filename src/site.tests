@@ -1,9 +1,10 @@
 // A fake of the news site, for tests that run the real worker. The fake publisher checks the rules
-// about what's sent at every request.
+// about what's sent at every request, and the fake readers see what it has published.
 import json
 import server/scenarios {
   FakeResponse, HostProcess, PeerRequest, Peers, peer_address, run_command, start_command,
 }
+import ./feed
 import ./publisher { Update }
 
 pub data Received { at: Moment, update: Update }
@@ -12,7 +13,7 @@ pub shared type Site {
   pub received: List<Received> = [],
   pub banned: Set<Text> = Set(),  // The texts that the publisher must not be sent any more.
   pub min_gap: Duration = 2s,
-  pub delay_ms: Int = 0,
+  pub max_splits: Int = 4,
 }
 
 // Returns the update that was in force for a story at that time.
@@ -34,15 +35,74 @@ fn Site.publish(edit self, request: PeerRequest) -> FakeResponse {
   }
 
   @received.push(Received { at: request.at, update })
-  FakeResponse { delay_ms: @delay_ms }
+  ids = Set.of(@received.map(one => one.update.story))
+  splits =
+    ids.count(id => page_at(@received, id, request.at) is some(page) and page.shares.size > 1)
+  expect splits <= @max_splits
+  FakeResponse {}
 }
 
+// A story gets 12 views a second. Of a headline's views, every second one is clicked if its text
+// begins with "good", every fourth with "fair", and otherwise none.
+fn views_in(received: [Received], second: Int) -> List<(feed.View, Bool)> {
+  var views = List<(feed.View, Bool)>()
+  for id in Set.of(received.map(one => one.update.story)) {
+    page = page_at(received, id, Moment.from_seconds(second)) else continue
+    for share in page.shares {
+      for reader in 0..12 / page.shares.size {
+        view = feed.View {
+          story: id,
+          view: "{second}-{share.headline}-{reader}",
+          at: second * 1000,
+          headline: share.headline,
+          position: 1 + second % 2,
+        }
+
+        is_clicked = (share.text.starts_with("good") and reader % 2 == 0)
+          or (share.text.starts_with("fair") and reader % 4 == 0)
+        views.push((view, is_clicked))
+      }
+    }
+  }
+
+  views
+}
+
+const click_delay_seconds = 5
+
+// The server "views" has every view. The server "clicks" has every click twice, and a copy of the
+// first headline's views. A page has up to 20 seconds of events.
+fn Site.events(self, request: PeerRequest) -> FakeResponse {
+  from = request.query.get("from")?.to_int() else panic("the worker says where to start")
+  now = request.at.ms() / 1000
+  until = min(from / 1000 + 20, now)
+  var events = List<feed.Event>()
+  for second in from.ceil_div(1000)..until {
+    for (view, _) in views_in(@received, second) {
+      if request.peer == "views" or view.headline == 1 { events.push(:view(view)) }
+    }
+
+    if request.peer == "views" { continue }
+    for (view, is_clicked) in views_in(@received, second - click_delay_seconds) {
+      click = feed.Click { story: view.story, view: view.view, at: second * 1000 }
+      if is_clicked { events.grow_by(2, :click(click)) }
+    }
+  }
+
+  FakeResponse { body: json.encode(EventPage { events, until: until * 1000, more: until < now }) }
+}
+
+data EventPage is json.Json { events: List<feed.Event>, until: Int, more: Bool }
+
 pub Site is Peers {
-  fn respond(edit self, request: PeerRequest) -> FakeResponse { @publish(request) }
+  fn respond(edit self, request: PeerRequest) -> FakeResponse {
+    if request.peer == "publisher" { @publish(request) } else { @events(request) }
+  }
 }
 
 pub fn start_worker(options: Str = "") -> HostProcess {
-  start_command("run --publisher {peer_address("publisher")} {options}")
+  servers = "--server {peer_address("views")} --server {peer_address("clicks")}"
+  start_command("run --publisher {peer_address("publisher")} {servers} {options}")
 }
 
 pub fn editor(command: Str) { expect run_command(command).exit_code == 0 }

@@ -34,6 +34,8 @@ pub type Story {
   pub readonly withdrawn: Set<Int> = Set(),
   pub readonly retired: Set<Int> = Set(),
   pub readonly stage: Stage = :queued,
+  // A trial keeps its slot until its split has left the page, which is a little after it ends.
+  pub readonly holds_slot: Bool = false,
   // This goes up whenever the headlines to show change.
   pub readonly version: Int = 1,
   pub readonly confirmed_version: Int = 0,
@@ -87,7 +89,6 @@ pub fn Story.shown(self) -> List<Int> {
   }
 }
 
-pub fn Story.holds_slot(self) -> Bool { @stage is :starting | :running(_) }
 pub fn Story.needs_publishing(self) -> Bool { @confirmed_version < @version }
 
 // Returns true if the page may still show something that an editor has ruled out.
@@ -102,7 +103,7 @@ pub fn Story.after(self, change: Change) -> Story fails Refusal {
   }
 
   // Only admission takes a slot.
-  claim if succeeds and result.holds_slot() { @holds_slot() or change is :admit }
+  claim if succeeds and result.holds_slot { @holds_slot or change is :admit }
 
   var next = match change {
     :withdraw(number) => @after_withdrawal(number)
@@ -142,7 +143,7 @@ fn Story.after_override(self, number: Int) -> Story {
 
 fn Story.after_admission(self) -> Story {
   if @stage is not :queued { fail Refusal.out_of_turn }
-  Story { ..self, stage: :starting }
+  Story { ..self, stage: :starting, holds_slot: true }
 }
 
 // The trial's clock starts once its split is on the page. Until then one headline had all the
@@ -150,7 +151,8 @@ fn Story.after_admission(self) -> Story {
 fn Story.after_confirmation(self, version: Int, at: Moment) -> Story {
   if version > @version { fail Refusal.out_of_turn }
   stage: Stage = if @stage is :starting and version == @version { :running(at) } else { @stage }
-  Story { ..self, stage, confirmed_version: max(version, @confirmed_version) }
+  holds_slot = @holds_slot and not (@stage is :ended(_) and version == @version)
+  Story { ..self, stage, holds_slot, confirmed_version: max(version, @confirmed_version) }
 }
 
 fn Story.after_retirement(self, number: Int) -> Story {

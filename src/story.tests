@@ -29,6 +29,11 @@ test "a trial starts only when the publisher has its split" {
   expect trial_after([:retire(1), :confirm(3, noon + 1m)]).stage == :running(noon)
 }
 
+test "a trial frees its slot when the publisher has its ending" {
+  expect trial_after([:expire, :confirm(2, noon)]).holds_slot
+  expect not trial_after([:expire, :confirm(3, noon)]).holds_slot
+}
+
 test "the last headline that isn't retired wins" {
   expect trial_after([:retire(1)]).shown() == [2, 3]
   expect trial_after([:retire(1), :retire(3)]).stage == :ended(:winner(2))

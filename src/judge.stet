@@ -1,0 +1,103 @@
+// Gives slots to queued stories, passes the servers' events to the running trials, and records
+// their verdicts in the journal, where the publisher's task finds them.
+import system
+import ./desk
+import ./feed { Event, Report }
+import ./journal { Entry, Journal, Stories }
+import ./progress { Progress }
+import ./story { Change }
+import ./trial { Trial }
+
+pub data Policy { max_trials: Int, wait: Duration, duration: Duration, patience: Duration }
+
+pub type Judge { policy: Policy, log: Journal, servers: Progress, trials: Map<Text, Trial> = Map() }
+
+pub fn Judge.new(folder: Path, policy: Policy, server_count: Size) -> Judge {
+  Judge { policy, log: Journal.new(folder), servers: Progress.new(server_count, policy.patience) }
+}
+
+// Returns the story that has been queued longest, if there's a slot for it.
+fn next_to_admit(stories: Stories, max_trials: Int) -> Text? {
+  claim (result is not none)
+    == (stories.count((_, item) => item.holds_slot) < max_trials
+      and stories.any((_, item) => item.stage is :queued))
+  claim if result is some(id) { stories.get(id) is some(item) and item.stage is :queued }
+
+  if stories.count((_, item) => item.holds_slot) >= max_trials { return none }
+  for id, item in stories {
+    if item.stage is :queued { return copy id }
+  }
+
+  none
+}
+
+// Takes in the servers' reports, each with its server's index, and acts on all that's known.
+pub fn Judge.review(edit self, reports: [(Size, Report)]) {
+  @log.refresh()
+  @track_running_trials()
+  for (server, report) in reports { @hear(server, report) }
+
+  horizon = @servers.horizon(Clock.now())
+  for id, edit running in @trials {
+    running.settle(horizon)
+    while decide(edit @log, stories => { (id, try running.verdict(stories[id], horizon)) }) {}
+  }
+
+  max_trials = @policy.max_trials
+  while decide(edit @log, stories => (try next_to_admit(stories, max_trials), Change.admit)) {}
+}
+
+// Records the change that `choose` picks, if any. It chooses while the journal is locked, so it
+// can't miss what an editor has just done.
+fn decide(edit log: Journal, choose: fn(Stories) -> (Text, Change)?) -> Bool {
+  if choose(log.stories) is none { return false }
+  recorded = log.record(stories => {
+    (id, change) = try choose(stories)
+    Entry { at: Clock.now(), story: id, action: :change(change) }
+  })
+
+  entry = recorded else return false
+  stage = system.unquoted_line(desk.describe_stage(log.stories[entry.story].stage))
+  if entry.action is :change(:retire(number)) {
+    Log.line("{entry.story}: retired headline {number}")
+  }
+
+  if log.stories[entry.story].stage is not :running(_) { Log.line("{entry.story}: {stage}") }
+  true
+}
+
+fn Judge.track_running_trials(edit self) {
+  @trials.retain((id, _) => @log.stories[id].stage is :running(_))
+  for id, item in @log.stories {
+    if item.stage is :running(start) and not @trials.has(id) {
+      @trials[id] = Trial.new(start, @policy.duration, @policy.wait)
+    }
+  }
+}
+
+fn Judge.hear(edit self, server: Size, report: Report) {
+  was_left_out = @servers.is_left_out(server)
+  match report {
+    :advanced(events, until) => {
+      for event in events {
+        if edit @trials.get(event.story()) is some(running) { running.add(event) }
+      }
+
+      @servers.advance(server, until)
+    }
+    :stalled(time) => @servers.stall(server, time)
+  }
+
+  if @servers.is_left_out(server) != was_left_out {
+    news: LogLine = if was_left_out { "is waited for again" } else { "is left out until it's back" }
+    Log.line("server {server + 1} {news}")
+  }
+}
+
+// Returns the time before which no trial needs events. The margin covers a trial that's just
+// starting.
+pub fn Judge.needed_from(self, now: Moment) -> Moment {
+  var earliest = now - feed.max_skew
+  for _, running in @trials { earliest = min(earliest, running.start) }
+  earliest
+}

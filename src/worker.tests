@@ -1,0 +1,103 @@
+// These tests run whole trials through the real worker, on the fake site in site.tests.
+import server/scenarios { Peers, peer_address, run_command, set_peer, wait }
+import ./main
+import ./site { Site, editor, start_worker }
+
+with scenarios
+with Peers = Site {}
+
+const quick = "--wait 10s --duration 1m"
+
+fn with_site(scene: fn()) {
+  for name in ["publisher", "views", "clicks"] { _ = peer_address(name) }
+  scenarios.run(main.main, autostart: false, settings: ["PUBLISHER_TOKEN=token"], scene)
+}
+
+fn stage(id: Str) -> Text {
+  copy run_command("status {id}").stdout.cut('\n').0.trim_prefix("{id}: ")
+}
+
+// Returns each set of headlines that the publisher was sent for a story.
+fn history(id: Str) -> List<Text> {
+  updates = Peers.received.filter(one => one.update.story == id).map(one => one.update)
+  updates.map(update => update.shares.map(share => share.text).join(" "))
+}
+
+test "losers are retired one by one, until there's a winner" {
+  with_site(() => {
+    editor("submit storm poor fair good")
+    _ = start_worker("--wait 10s")
+    wait(3m)
+    expect stage("storm") == "headline 3 won"
+    expect history("storm") == ["poor fair good", "fair good", "good"]
+  })
+}
+
+test "stories wait for a slot, and their trials end in each of the three ways" {
+  with_site(() => {
+    Peers.max_splits = 1
+    _ = start_worker("{quick} --max-trials 1")
+    for command in ["a good1 good2", "b fair1 fair2", "c poor good"] { editor("submit {command}") }
+    wait(65s)
+    expect stage("a").starts_with("running") and stage("b") == "queued"
+    wait(20s)
+    expect stage("a") == "no clear difference, headline 1 stays"
+    expect stage("b").starts_with("running") and stage("c") == "queued"
+    editor("override b 2")
+    wait(1m)
+    expect stage("b") == "editor's override, headline 2 stays" and stage("c") == "headline 2 won"
+    expect history("c") == ["poor", "poor good", "good"]
+  })
+}
+
+test "a trial waits for the server that has its clicks" {
+  with_site(() => {
+    editor("submit storm poor good")
+    set_peer("clicks", each(:down, :stall))
+    _ = start_worker(quick)
+    wait(2m)
+    expect stage("storm").starts_with("running")
+    set_peer("clicks", :ok)
+    wait(20s)
+    expect stage("storm") == "headline 2 won"
+  })
+}
+
+test "a server that stays silent doesn't keep a trial from ending" {
+  with_site(() => {
+    editor("submit storm poor good")
+    set_peer("clicks", :down)
+    process = start_worker("{quick} --patience 30s")
+    wait(80s)
+    expect stage("storm") == "no clear difference, headline 1 stays"
+    expect process.stderr().contains("server 2 is left out")
+  })
+}
+
+test "the best headline is withdrawn, and the trial goes on without it" {
+  with_site(() => {
+    editor("submit storm good poor fair")
+    _ = start_worker("--wait 10s")
+    wait(15s)
+    editor("withdraw storm 1")
+    Peers.banned.add("good")
+    wait(2m)
+    expect stage("storm") == "headline 3 won"
+    editor("withdraw storm 3")
+    wait(5s)
+    expect history("storm") == ["good poor fair", "poor fair", "fair", "poor"]
+  })
+}
+
+test "a trial goes on after a restart, with the events from while the worker was down" {
+  with_site(() => {
+    editor("submit storm poor good")
+    first = start_worker(quick)
+    wait(5s)
+    first.signal(:kill)
+    wait(5m)
+    _ = start_worker(quick)
+    wait(5s)
+    expect stage("storm") == "headline 2 won"
+  })
+}
