@@ -2,7 +2,7 @@
 import error
 import io
 import printf
-import ./journal { Action, Entry, Journal }
+import ./journal { Action, Count, Entry, Journal }
 import ./publisher
 import ./story { Refusal, Story }
 
@@ -28,15 +28,16 @@ pub fn override(folder: Path, id: Str, number: Int) {
   record(folder, id, :change(:override(number)))
 }
 
-// Describes one story, or else all of them.
+// Describes one story with its counts, or else all of them without.
 pub fn status(folder: Path, only: Text?) -> Text {
   var log = Journal.new(folder)
   log.refresh()
   if only is some(id) {
-    return describe(id, log.stories.get(id) else fail Refusal.no_such_story)
+    item = log.stories.get(id) else fail Refusal.no_such_story
+    return describe(id, item, log.counts.get(id) else [])
   }
 
-  log.stories.map((id, each) => describe(id, each)).join("")
+  log.stories.map((id, item) => describe(id, item, [])).join("")
 }
 
 pub fn describe_stage(stage: story.Stage) -> Text {
@@ -51,13 +52,16 @@ pub fn describe_stage(stage: story.Stage) -> Text {
   }
 }
 
-fn describe(id: Str, item: Story) -> Text {
+fn describe(id: Str, item: Story, counts: [Count]) -> Text {
   note = if item.needs_publishing() { " (not published yet)" } else { "" }
   var report = "{printf.replace_control_chars(id)}: {describe_stage(item.stage)}{note}\n"
   for index, text in item.texts {
     number = index + 1
     report.add("  {number}. {standing(item, number).pad_end(9)}  ")
     report.add("{printf.replace_control_chars(text)}\n")
+    for count in counts.filter(count => count.headline == number) {
+      report.add("       position {count.position}: {count.clicks} of {count.views} clicked\n")
+    }
   }
 
   report

@@ -5,7 +5,10 @@ import json { Json }
 import ./story { Change, Refusal, Story }
 
 pub type Action = submit(List<Text>) | change(Change)
-pub data Entry { at: Moment, story: Text, action: Action }
+
+// A verdict's entry has the counts that it rests on.
+pub data Entry { at: Moment, story: Text, action: Action, counts: List<Count>? = none }
+pub data Count { headline: Int, position: Int, views: Int, clicks: Int }
 
 Entry is Json { is_saved = true }
 
@@ -26,6 +29,7 @@ pub type Stories = Map<Text, Story>
 pub type Journal {
   path: Path,
   pub readonly stories: Stories = Map(),
+  pub readonly counts: Map<Text, List<Count>> = Map(),  // As of each story's last verdict.
   line_count: Int = 0,
   end: Size = 0,  // Where the last line that was read ends.
   bookmark: io.Bookmark? = none,
@@ -48,7 +52,7 @@ pub fn Journal.record(edit self, decide: fn(Stories) -> Entry?) -> Entry? {
     next = story_after(@stories, entry)
     log.add("{json.encode(entry)}\n")
     log.sync()
-    @stories[entry.story] = next
+    @keep(entry, next)
     (@line_count, @end) = (@line_count + 1, log.size)
   }
 
@@ -77,7 +81,12 @@ fn Journal.catch_up(edit self, edit log: io.Appender) {
 
 fn Journal.replay(edit self, line: [u8]) {
   entry = json.decode_saved<Entry>(line)
-  @stories[entry.story] = story_after(@stories, entry)
+  @keep(entry, story_after(@stories, entry))
+}
+
+fn Journal.keep(edit self, entry: Entry, take next: Story) {
+  @stories[entry.story] = next
+  if entry.counts is some(counts) { @counts[entry.story] = counts }
 }
 
 fn story_after(stories: Stories, entry: Entry) -> Story fails Refusal {

@@ -5,7 +5,7 @@ import ./desk
 import ./feed { Event, Report }
 import ./journal { Entry, Journal, Stories }
 import ./progress { Progress }
-import ./story { Change }
+import ./story { Story }
 import ./trial { Trial }
 
 pub data Policy { max_trials: Int, wait: Duration, duration: Duration, patience: Duration }
@@ -40,29 +40,33 @@ pub fn Judge.review(edit self, reports: [(Size, Report)]) {
   horizon = @servers.horizon(Clock.now())
   for id, edit running in @trials {
     running.settle(horizon)
-    while decide(edit @log, stories => { (id, try running.verdict(stories[id], horizon)) }) {}
+    while decide(edit @log, stories => verdict_entry(id, stories[id], running, horizon)) {}
   }
 
   max_trials = @policy.max_trials
-  while decide(edit @log, stories => (try next_to_admit(stories, max_trials), Change.admit)) {}
+  while decide(edit @log, stories => admission_entry(stories, max_trials)) {}
 }
 
-// Records the change that `choose` picks, if any. It chooses while the journal is locked, so it
-// can't miss what an editor has just done.
-fn decide(edit log: Journal, choose: fn(Stories) -> (Text, Change)?) -> Bool {
-  if choose(log.stories) is none { return false }
-  recorded = log.record(stories => {
-    (id, change) = try choose(stories)
-    Entry { at: Clock.now(), story: id, action: :change(change) }
-  })
+fn verdict_entry(id: Str, item: Story, running: Trial, horizon: Moment) -> Entry? {
+  change = try running.verdict(item, horizon)
+  Entry { at: Clock.now(), story: id, action: :change(change), counts: running.counts() }
+}
 
-  entry = recorded else return false
-  stage = system.unquoted_line(desk.describe_stage(log.stories[entry.story].stage))
-  if entry.action is :change(:retire(number)) {
-    Log.line("{entry.story}: retired headline {number}")
+fn admission_entry(stories: Stories, max_trials: Int) -> Entry? {
+  Entry { at: Clock.now(), story: try next_to_admit(stories, max_trials), action: :change(:admit) }
+}
+
+// Records the entry that `choose` returns, if any. It's asked again while the journal is locked, so
+// that it can't miss what an editor has just done.
+fn decide(edit log: Journal, choose: fn(Stories) -> Entry?) -> Bool {
+  if choose(log.stories) is none { return false }
+  Entry { story: id, action, .. } = log.record(choose) else return false
+  if action is :change(:retire(number)) { Log.line("{id}: retired headline {number}") }
+  stage = log.stories[id].stage
+  if stage is not :running(_) {
+    Log.line("{id}: {system.unquoted_line(desk.describe_stage(stage))}")
   }
 
-  if log.stories[entry.story].stage is not :running(_) { Log.line("{entry.story}: {stage}") }
   true
 }
 

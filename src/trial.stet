@@ -2,6 +2,7 @@
 // restart, it's gathered again from the servers.
 import ./compare
 import ./feed { Event }
+import ./journal { Count }
 import ./ledger { Ledger, Placement, View }
 import ./story { Change, Story }
 
@@ -30,6 +31,15 @@ pub fn Trial.add(edit self, event: Event) {
 }
 
 pub fn Trial.settle(edit self, horizon: Moment) { @evidence.settle(horizon) }
+
+pub fn Trial.counts(self) -> List<Count> {
+  counts = @evidence.tallies.map((placement, tally) => {
+    Placement { headline, position } = placement
+    Count { headline, position, views: tally.views, clicks: tally.clicks }
+  })
+
+  counts.sorted_by(count => (count.headline, count.position))
+}
 
 // Returns the next change that the evidence calls for, once it's settled up to `horizon`.
 pub fn Trial.verdict(self, item: Story, horizon: Moment) -> Change? {

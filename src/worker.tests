@@ -50,6 +50,31 @@ test "stories wait for a slot, and their trials end in each of the three ways" {
   })
 }
 
+// A minute has 30 seconds in each position, with 6 views a second of each headline.
+const even_result = """
+  storm: no clear difference, headline 1 stays
+    1. 100%       good1
+         position 1: 90 of 180 clicked
+         position 2: 90 of 180 clicked
+    2. 0%         good2
+         position 1: 90 of 180 clicked
+         position 2: 90 of 180 clicked
+
+  """
+
+test "each view and click is counted once, whichever server is ahead and across a restart" {
+  with_site(() => {
+    editor("submit storm good1 good2")
+    set_peer(each("views", "clicks"), :slow(8s))
+    first = start_worker(quick)
+    wait(40s)
+    first.signal(:kill)
+    _ = start_worker(quick)
+    wait(2m)
+    expect run_command("status storm").stdout == even_result
+  })
+}
+
 test "a trial waits for the server that has its clicks" {
   with_site(() => {
     editor("submit storm poor good")
