@@ -1,6 +1,8 @@
 // These tests run whole trials through the real worker, on the fake site in site.tests.
-import server/scenarios { Peers, peer_address, run_command, set_peer, wait }
+import tasks
+import server/scenarios { Peers, peer_address, run_command, set_peer, set_peer_deadline, wait }
 import ./main
+import ./publisher
 import ./site { Site, editor, start_worker }
 
 with scenarios
@@ -124,5 +126,32 @@ test "a trial goes on after a restart, with the events from while the worker was
     _ = start_worker(quick)
     wait(5s)
     expect stage("storm") == "headline 2 won"
+  })
+}
+
+test "whatever fails, the counts are exact and a withdrawn headline stays off the page" {
+  set_time_limit(120s)
+  with_site(() => {
+    // A request that's held up on its way can arrive close behind another.
+    (Peers.min_gap, Peers.max_splits) = (0s, 1)
+    set_peer_deadline("publisher", publisher.request_timeout)
+    for command in ["a good1 good2", "b good3 poor fair"] { editor("submit {command}") }
+    options = "--wait 6s --duration 4s --max-trials 1"
+    first = simulate(() => {
+      process = start_worker(options)
+      wait(3s)
+      _ = tasks.all(() => run_command("withdraw b 1"), () => run_command("override b 1"))
+      wait(12s)
+      process
+    })
+
+    editor("withdraw b 1")
+    Peers.banned.add("good3")
+    first.signal(:kill)
+    _ = start_worker(options)
+    wait(50s)
+    counts = run_command("status a").stdout
+    expect counts.count(": 6 of 12 clicked") == 4 and not counts.contains("not published")
+    expect (history("a").last(), history("b").last()) == ("good1", "poor")
   })
 }
