@@ -14,7 +14,40 @@ pub type Ledger {
   pub readonly wait: Duration,
   pub readonly visits: Map<Text, Visit> = Map(),
   pub readonly tallies: Map<Placement, Tally> = Map(),
+  // The latest time that the ledger has been settled up to.
+  pub readonly horizon: Moment = Moment.epoch(),
   waiting: Heap<Due> = Heap(),
+}
+  // Each id adds one view and at most one click to the tallies, and only once it's counted.
+  claim every placement: Placement {
+    views_at(@tallies, placement) == @visits.values().count(visit => visit.counts_at(placement))
+  }
+  claim every placement: Placement {
+    clicks_at(@tallies, placement)
+      == @visits.values().count(visit => visit.counts_at(placement) and visit.was_clicked_in(@wait))
+  }
+
+  // No view is counted inside its waiting period.
+  claim every _, visit in @visits {
+    if visit.is_counted { visit.view is some(view) and view.at + @wait <= @horizon }
+  }
+
+spec fn Ledger.visit(self, id: Str) -> Visit { @visits.get(id) else Visit {} }
+
+spec fn views_at(tallies: Map<Placement, Tally>, placement: Placement) -> Int {
+  tallies.get(placement)?.views else 0
+}
+
+spec fn clicks_at(tallies: Map<Placement, Tally>, placement: Placement) -> Int {
+  tallies.get(placement)?.clicks else 0
+}
+
+spec fn Visit.counts_at(self, placement: Placement) -> Bool {
+  @is_counted and @view is some(view) and view.placement == placement
+}
+
+spec fn Visit.was_clicked_in(self, wait: Duration) -> Bool {
+  @view is some(view) and @clicked_at is some(clicked) and view.at + wait > clicked
 }
 
 fn is_earlier(a: Due, b: Due) -> Bool { a.at < b.at }
@@ -28,6 +61,11 @@ pub fn Ledger.new(wait: Duration) -> Ledger { Ledger { wait } }
 
 // The first view with an id is the one that counts.
 pub fn Ledger.add_view(edit self, id: Str, view: View) {
+  claim @visits.has(id)
+    and @visit(id) == Visit { ..(old self).visit(id), view: (old self).visit(id).view else view }
+  claim every other: Text { other == id or @visit(other) == (old self).visit(other) }
+  claim identical(@tallies, old @tallies) and @horizon == old @horizon
+
   edit visit = @visits.get_or_insert(id, Visit {})
   if visit.view is not none { return }
   visit.view = view
@@ -35,6 +73,15 @@ pub fn Ledger.add_view(edit self, id: Str, view: View) {
 }
 
 pub fn Ledger.add_click(edit self, id: Str, at: Moment) {
+  // The earliest click is kept, whether or not its view has arrived.
+  claim @visit(id) == Visit {
+    ..(old self).visit(id),
+    clicked_at: min(at, (old self).visit(id).clicked_at else at),
+  }
+
+  claim every other: Text { other == id or @visit(other) == (old self).visit(other) }
+  claim @horizon == old @horizon
+
   edit visit = @visits.get_or_insert(id, Visit {})
   had_click = visit.earns_click(@wait)
   visit.clicked_at = min(at, visit.clicked_at else at)
@@ -47,6 +94,13 @@ pub fn Ledger.add_click(edit self, id: Str, at: Moment) {
 
 // Counts the views whose waiting period is over, given that all clicks before `horizon` are in.
 pub fn Ledger.settle(edit self, horizon: Moment) {
+  claim @horizon == max(old @horizon, horizon)
+  claim every id: Text {
+    @visit(id).view == (old self).visit(id).view
+      and @visit(id).clicked_at == (old self).visit(id).clicked_at
+  }
+
+  @horizon = max(@horizon, horizon)
   while @waiting.peek() is some(next) and next.at <= horizon {
     due = @waiting.pop(is_earlier) else panic("the heap has an item")
     @count(due.id)
@@ -56,6 +110,7 @@ pub fn Ledger.settle(edit self, horizon: Moment) {
 fn Ledger.count(edit self, id: Str) {
   edit visit = @visits[id]
   view = visit.view else panic("only views wait")
+  if visit.is_counted or view.at + @wait > @horizon { panic("a view is due once, at its own time") }
   visit.is_counted = true
   edit tally = @tallies.get_or_insert(view.placement, Tally {})
   tally.views += 1

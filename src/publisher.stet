@@ -18,8 +18,9 @@ pub data Share { headline: Int, text: Text, share: F64 }
 pub Update is Json
 
 fn update_for(id: Str, item: Story) -> Update {
+  claim result.shares.map(share => share.headline) == item.shown()
   claim every share in result.shares {
-    every number in item.withdrawn { share.headline != number }
+    not item.withdrawn.has(share.headline) and item.texts.get(share.headline - 1) == share.text
   }
 
   shown = item.shown()

@@ -42,6 +42,7 @@ pub type Story {
   // The version as of an editor's last withdrawal or override.
   edited_version: Int = 0,
 }
+  claim if @stage is :starting | :running(_) { @holds_slot }
   claim if @stage is :ended(outcome) and outcome.headline() is some(kept) {
     1 <= kept <= @texts.size and not @withdrawn.has(kept)
   }
@@ -65,6 +66,8 @@ pub fn Story.new(headlines: [Text]) -> Story {
 pub fn Story.has_headline(self, number: Int) -> Bool { 1 <= number <= @texts.size }
 
 fn Story.not_withdrawn(self) -> List<Int> {
+  claim every number in result { @has_headline(number) and not @withdrawn.has(number) }
+
   var numbers = List<Int>()
   for index in 0..@texts.size {
     if not @withdrawn.has(index + 1) { numbers.push(index + 1) }
@@ -75,12 +78,15 @@ fn Story.not_withdrawn(self) -> List<Int> {
 
 // Returns the headlines that are neither withdrawn nor retired.
 pub fn Story.contenders(self) -> List<Int> {
+  claim every number in result { @has_headline(number) and not @withdrawn.has(number) }
+
   @not_withdrawn().filter(number => not @retired.has(number))
 }
 
 // Returns the headlines that should be on the page. They share the story's traffic equally.
 pub fn Story.shown(self) -> List<Int> {
   claim every number in result { @has_headline(number) and not @withdrawn.has(number) }
+  claim if result.size > 1 { @holds_slot }
 
   match @stage {
     :queued => copy @contenders().first_items(1)
@@ -96,7 +102,8 @@ pub fn Story.is_urgent(self) -> Bool { @confirmed_version < @edited_version }
 
 // Returns the story as it is after the change.
 pub fn Story.after(self, change: Change) -> Story fails Refusal {
-  // A withdrawal is recorded, and nothing undoes it or gives its number another text.
+  // Any headline can be withdrawn, and nothing undoes that or gives its number another text.
+  claim if change is :withdraw(number) { succeeds == @has_headline(number) }
   claim if succeeds and change is :withdraw(number) { result.withdrawn.has(number) }
   claim if succeeds {
     result.texts == @texts and result.withdrawn.has_all(@withdrawn)
