@@ -32,6 +32,15 @@ pub type Ledger {
     if visit.is_counted { visit.view is some(view) and view.at + @wait <= @horizon }
   }
 
+  // A view waits once, until its own period is over.
+  claim every due in @waiting.items() {
+    @visits.get(due.id) is some(visit)
+      and not visit.is_counted
+      and visit.view is some(view)
+      and due.at == view.at + @wait
+  }
+  claim every id: Text { @waiting.items().count(due => due.id == id) <= 1 }
+
 spec fn Ledger.visit(self, id: Str) -> Visit { @visits.get(id) else Visit {} }
 
 spec fn views_at(tallies: Map<Placement, Tally>, placement: Placement) -> Int {
@@ -101,16 +110,20 @@ pub fn Ledger.settle(edit self, horizon: Moment) {
   }
 
   @horizon = max(@horizon, horizon)
-  while @waiting.peek() is some(next) and next.at <= horizon {
-    due = @waiting.pop(is_earlier) else panic("the heap has an item")
-    @count(due.id)
-  }
+  while @waiting.peek() is some(next) and next.at <= horizon { @count_next() }
 }
 
-fn Ledger.count(edit self, id: Str) {
-  edit visit = @visits[id]
+fn Ledger.count_next(edit self) {
+  proved require @waiting.peek() is some(next) and next.at <= @horizon
+  claim @horizon == old @horizon
+  claim every id: Text {
+    @visit(id).view == (old self).visit(id).view
+      and @visit(id).clicked_at == (old self).visit(id).clicked_at
+  }
+
+  due = @waiting.pop(is_earlier) else panic("the heap has an item")
+  edit visit = @visits[due.id]
   view = visit.view else panic("only views wait")
-  if visit.is_counted or view.at + @wait > @horizon { panic("a view is due once, at its own time") }
   visit.is_counted = true
   edit tally = @tallies.get_or_insert(view.placement, Tally {})
   tally.views += 1
