@@ -1,6 +1,8 @@
 // These tests run whole trials through the real worker, on the fake site in site.tests.
 import tasks
-import server/scenarios { Peers, peer_address, run_command, set_peer, set_peer_deadline, wait }
+import server/scenarios {
+  Peers, peer_address, read_file, write_file, run_command, set_peer, set_peer_deadline, wait,
+}
 import ./main
 import ./publisher
 import ./site { Site, editor, start_worker }
@@ -126,6 +128,19 @@ test "a trial goes on after a restart, with the events from while the worker was
     _ = start_worker(quick)
     wait(5s)
     expect stage("storm") == "headline 2 won"
+  })
+}
+
+test "the worker stops if its journal is replaced by an older one, which could undo a withdrawal" {
+  with_site(() => {
+    editor("submit storm good poor")
+    older = read_file("trials/journal.jsonl") else panic("a story was submitted")
+    editor("withdraw storm 1")
+    Peers.banned.add("good")
+    process = start_worker()
+    wait(5s)
+    write_file("trials/journal.jsonl", older)
+    expect process.wait_for_exit(5s) == 3 and process.stderr().contains("journal was replaced")
   })
 }
 
