@@ -22,3 +22,28 @@ SPEC.md is a brief, so these were decided without the owner.
 5. No more trials run at once than the limit allows.
 6. The publisher is never called faster than its limit, and ends up with the newest shares.
 7. Each trial ends with a winner, an editor's override or no clear difference.
+
+## Other rules
+- A queued story shows its first headline that wasn't withdrawn. Stories get slots in the order that
+  they were submitted.
+- A trial's views count from when the publisher accepts its split. Its slot is freed when the
+  publisher accepts its ending, so a story that the publisher keeps rejecting keeps its slot.
+- With no clear difference, the first headline that's still in the trial stays.
+- If withdrawals leave one contender, or remove the headline that a trial ended with, that's an
+  editor's override. The first remaining contender stays, or else the first retired headline.
+- An override may choose a retired headline, but not a withdrawn one.
+- A story can be submitted once. It needs two or more headlines, which are trimmed and can't be
+  blank or identical. A withdrawal applies to that story alone.
+- A withdrawal reaches the page with the worker's next request, so not while the worker is stopped.
+  If `withdraw` can't tell within 30 s that the worker's request has ended, it exits with 3, and the
+  withdrawal still stands.
+- Withdrawals and overrides are published first. A request that fails is sent again with the newest
+  shares, and no sooner than the publisher's Retry-After, which a restart forgets.
+- Of two views with one id, the first to arrive counts. A click that's stamped before its view
+  counts, and one stamped at or after the end of the waiting period doesn't.
+- A malformed event is skipped and logged. A server whose clock is over a minute ahead is treated as
+  silent. One that was left out is waited for again as soon as it answers. The log numbers servers
+  in the order of their `--server` options.
+- A restart applies its options to the running trials too, but a lower `--max-trials` stops none.
+- A damaged journal stops every command until someone mends it. Only a last line that a crash cut
+  short is dropped. Every command, even `status`, needs permission to write the journal.
