@@ -10,7 +10,7 @@ pub type Action = submit(List<Text>) | change(Change)
 pub data Entry { at: Moment, story: Text, action: Action, counts: List<Count>? = none }
 pub data Count { headline: Int, position: Int, views: Int, clicks: Int }
 
-Entry is Json { is_saved = true }
+pub Entry is Json { is_saved = true }
 
 pub type Damage = bad_line(Int) | rewritten
 

@@ -1,8 +1,10 @@
 // These tests run whole trials through the real worker, on the fake site in site.tests.
+import json
 import tasks
 import server/scenarios {
   Peers, peer_address, read_file, write_file, run_command, set_peer, set_peer_deadline, wait,
 }
+import ./journal
 import ./main
 import ./publisher
 import ./site { Site, editor, start_worker }
@@ -144,6 +146,34 @@ test "the worker stops if its journal is replaced by an older one, which could u
   })
 }
 
+fn trial_start(id: Str) -> Moment {
+  for line in (read_file("trials/journal.jsonl") else "").lines() {
+    entry = json.decode<journal.Entry>(line)
+    if entry.story == id and entry.action is :change(:confirm(2, at)) { return at }
+  }
+
+  panic("the trial has started")
+}
+
+// Returns the status that a trial of good1 and good2 has to end with. If the clock was set back as
+// it started, its first second may be one in which the site wasn't yet showing the story.
+fn exact_result(id: Str, seconds: Int) -> Text {
+  first = trial_start(id).micros().ceil_div(1_000_000)
+  shown = List
+    .filled_by(seconds, offset => first + offset)
+    .filter(second => site.page_at(Peers.received, id, Moment.from_seconds(second)) is not none)
+  expect shown.size >= seconds - 1
+
+  var counts = ""
+  for position in 1..=2 {
+    views = 6 * shown.count(second => 1 + second % 2 == position)
+    counts.add("       position {position}: {views / 2} of {views} clicked\n")
+  }
+
+  heading = "{id}: no clear difference, headline 1 stays"
+  "{heading}\n  1. 100%       good1\n{counts}  2. 0%         good2\n{counts}"
+}
+
 test "whatever fails, the counts are exact and a withdrawn headline stays off the page" {
   set_time_limit(120s)
   with_site(() => {
@@ -165,8 +195,7 @@ test "whatever fails, the counts are exact and a withdrawn headline stays off th
     first.signal(:kill)
     _ = start_worker(options)
     wait(50s)
-    counts = run_command("status a").stdout
-    expect counts.count(": 6 of 12 clicked") == 4 and not counts.contains("not published")
+    expect run_command("status a").stdout == exact_result("a", 4)
     expect (history("a").last(), history("b").last()) == ("good1", "poor")
   })
 }
