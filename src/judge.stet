@@ -33,7 +33,7 @@ fn next_to_admit(stories: Stories, max_trials: Int) -> Text? {
 
 // Takes in the servers' reports, each with its server's index, and acts on all that's known.
 pub fn Judge.review(edit self, reports: [(Size, Report)]) {
-  @log.refresh()
+  @log.refresh()  // This comes first, since the reports may have events of a trial that just began.
   @track_running_trials()
   for (server, report) in reports { @hear(server, report) }
 

@@ -53,11 +53,11 @@ fn Sender.take_turn(edit self) -> Duration {
   update = update_for(id, @log.stories[id])
   result = @api.send("/shares", web.Request { method: "POST", body: :json(json.encode(update)) })
   if result is :response(response) and response.ok() {
-    now = Clock.now()
-    _ = @log.record(_ => Entry {
-      at: now,
-      story: id,
-      action: :change(:confirm(update.version, now)),
+    // This may start a trial, so the time is read while the journal is locked. With an earlier
+    // time, the judge could already have dropped some of the trial's events.
+    _ = @log.record(_ => {
+      now = Clock.now()
+      Entry { at: now, story: id, action: :change(:confirm(update.version, now)) }
     })
 
     return @pace

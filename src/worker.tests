@@ -1,8 +1,10 @@
 // These tests run whole trials through the real worker, on the fake site in site.tests.
+import io
 import json
 import tasks
 import server/scenarios {
-  Peers, peer_address, read_file, write_file, run_command, set_peer, set_peer_deadline, wait,
+  Peers, main_host, peer_address, read_file, write_file, run_command, set_peer, set_peer_deadline,
+  wait,
 }
 import ./journal
 import ./main
@@ -172,6 +174,26 @@ fn exact_result(id: Str, seconds: Int) -> Text {
 
   heading = "{id}: no clear difference, headline 1 stays"
   "{heading}\n  1. 100%       good1\n{counts}  2. 0%         good2\n{counts}"
+}
+
+test "a trial's clock doesn't start while the judge can't yet know of it" {
+  with_site(() => {
+    editor("submit a good1 good2")
+    set_peer("publisher", :slow(1s))
+    _ = start_worker("--wait 6s --duration 4s")
+    wait(2.5s)
+
+    // Someone holds the journal while the publisher's answer comes in.
+    released = main_host().run_function(() => {
+      _lock = io.lock("trials/journal.jsonl") catch e { panic("can't lock the journal: {e}") }
+      _ = tasks.sleep(5s)
+      Clock.now()
+    })
+
+    wait(30s)
+    expect trial_start("a") >= released
+    expect run_command("status a").stdout == exact_result("a", 4)
+  })
 }
 
 test "whatever fails, the counts are exact and a withdrawn headline stays off the page" {
