@@ -13,12 +13,6 @@ fn with_site(scene: fn()) {
   scenarios.run(main.main, autostart: false, settings: ["PUBLISHER_TOKEN=token"], scene)
 }
 
-// Returns the texts of the headlines that a story has on the page.
-fn on_page(id: Str) -> Text {
-  update = site.page_at(Peers.received, id, Clock.now()) else return "nothing yet"
-  update.shares.map(share => share.text).join(" ")
-}
-
 test "stories are published in order and at the pace, and editors' decisions go first" {
   with_site(() => {
     for id in ["a", "b", "c", "d"] { editor("submit {id} A B") }
@@ -26,7 +20,8 @@ test "stories are published in order and at the pace, and editors' decisions go 
     _ = start_worker()
     wait(9s)
     expect Peers.received.map(one => one.update.story) == ["c", "a", "b", "d"]
-    expect on_page("c") == "B" and not run_command("status c").stdout.contains("not published")
+    expect Peers.on_page("c") == "B"
+      and not run_command("status c").stdout.contains("not published")
   })
 }
 
@@ -40,10 +35,10 @@ test "a headline that's withdrawn while it waits to be retried is never sent" {
     Peers.banned.add("A")
     set_peer("publisher", :ok)
     wait(5s)
-    expect on_page("storm") == "B"
+    expect Peers.on_page("storm") == "B"
     editor("withdraw storm 2")
     wait(5s)
-    expect on_page("storm") == ""
+    expect Peers.on_page("storm") == ""
   })
 }
 
@@ -57,7 +52,7 @@ test "a withdrawal waits for a request that's under way" {
     expect Peers.received.size == 1
     Peers.banned.add("A")
     wait(10s)
-    expect on_page("storm") == "B"
+    expect Peers.on_page("storm") == "B"
   })
 }
 
@@ -85,7 +80,7 @@ test "restarts don't get around the pace, and nothing confirmed is sent twice" {
     }
 
     updates = Peers.received.map(one => (one.update.story, one.update.version))
-    expect Set.of(updates).size == updates.size and on_page("c") != "nothing yet"
+    expect Set.of(updates).size == updates.size and Peers.on_page("c") != "nothing yet"
   })
 }
 

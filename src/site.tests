@@ -106,3 +106,10 @@ pub fn start_worker(options: Str = "") -> HostProcess {
 }
 
 pub fn editor(command: Str) { expect run_command(command).exit_code == 0 }
+
+// Returns the texts of the headlines that a story has on the page.
+pub fn Site.on_page(self, id: Str) -> Text {
+  updates = @received.map(one => one.update).filter(update => update.story == id)
+  newest = updates.max_by(update => update.version) else return "nothing yet"
+  newest.shares.map(share => share.text).join(" ")
+}

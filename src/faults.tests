@@ -1,0 +1,103 @@
+// These tests check what the real worker sends while it's killed, loses power, or has a failing
+// disk or network. They look at each request as it's made. The fake publisher may act on one much
+// later, and then the versions keep it from undoing anything.
+import json
+import server/scenarios {
+  Checkpoint, HostProcess, Peers, checkpoint, main_host, peer_address, run_command, set_peer,
+  set_peer_deadline, wait,
+}
+import ./main
+import ./publisher { Update }
+import ./site { Site, editor, start_worker }
+
+with scenarios
+with Peers = Site { min_gap: 0s }
+
+fn with_site(scene: fn()) {
+  for name in ["publisher", "views", "clicks"] { _ = peer_address(name) }
+  set_peer_deadline("publisher", publisher.request_timeout)
+  scenarios.run(main.main, autostart: false, settings: ["PUBLISHER_TOKEN=token"], scene)
+}
+
+// Lets time pass, and starts the worker again soon after it ends, as a supervisor would.
+fn supervise(edit worker: HostProcess, time: Duration) {
+  for _ in 0..time.ms() / 250 {
+    wait(250ms)
+    if worker.exit_code() is not none { worker = start_worker() }
+  }
+}
+
+fn cut_power_and_restart() {
+  main_host().power_loss()
+  main_host().start()
+  _ = start_worker()
+}
+
+fn headlines_sent(since: Checkpoint) -> List<Text> {
+  updates = since.outgoing_calls("POST /shares").map(call => json.decode<Update>(call.body))
+  updates.flat_map(update => update.shares.map(share => share.text))
+}
+
+test "whatever fails, a withdrawal that succeeded is obeyed from then on, and isn't lost" {
+  set_time_limit(120s)
+  with_site(() => {
+    editor("submit storm good poor fair")
+
+    // The editor acts just before the worker's first request, or while that's under way.
+    set_peer("publisher", :slow(500ms))
+    delay = each(1.75s, 2.25s)
+    (result, withdrawn) = simulate(() => {
+      var worker = start_worker()
+      supervise(edit worker, delay)
+      result = run_command("withdraw storm 1")
+      withdrawn = checkpoint()
+      supervise(edit worker, 3s)
+      (result, withdrawn)
+    })
+
+    // The editor doesn't withdraw it again, so the journal is all that keeps it off the page.
+    cut_power_and_restart()
+    wait(10s)
+    is_recorded = run_command("status storm").stdout.contains("1. withdrawn")
+    expect Peers.on_page("storm") == if is_recorded { "poor fair" } else { "good poor fair" }
+    if result.stderr.contains("the withdrawal is recorded") { expect is_recorded }
+    if result.exit_code == 0 {
+      expect is_recorded and not headlines_sent(withdrawn).has("good")
+    }
+  })
+}
+
+test "whatever fails, a withdrawal that succeeded while no worker ran outlasts a power cut" {
+  with_site(() => {
+    editor("submit storm good poor fair")
+
+    // An editor tries again after a failure, and that run may find the first one's unsynced line.
+    succeeded = simulate(() => [1, 2].any(_ => run_command("withdraw storm 1").exit_code == 0))
+    since = checkpoint()
+    cut_power_and_restart()
+    wait(3s)
+    if succeeded { expect headlines_sent(since) == ["poor", "fair"] }
+  })
+}
+
+test "whatever fails, the publisher's pace is kept, and it ends up with the newest shares" {
+  set_time_limit(120s)
+  with_site(() => {
+    for id in ["a", "b"] { editor("submit {id} good poor fair") }
+    since = checkpoint()
+    simulate(() => {
+      var worker = start_worker()
+      supervise(edit worker, 2.5s)
+      _ = run_command("override a 3")
+      supervise(edit worker, 4s)
+    })
+
+    cut_power_and_restart()
+    wait(12s)
+    is_overridden = run_command("status a").stdout.contains("editor's override")
+    expect Peers.on_page("a") == if is_overridden { "fair" } else { "good poor fair" }
+    expect Peers.on_page("b") == "good poor fair"
+    calls = since.outgoing_calls("POST /shares")
+    for index in 1..calls.size { expect calls[index].at - calls[index - 1].at >= 2000 }
+  })
+}
