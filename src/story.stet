@@ -46,6 +46,12 @@ pub type Story {
   claim if @stage is :ended(outcome) and outcome.headline() is some(kept) {
     1 <= kept <= @texts.size and not @withdrawn.has(kept)
   }
+  claim @confirmed_version <= @version
+
+  // A trial that hasn't ended has two headlines to compare.
+  claim @stage is :ended(_) or any first: Int {
+    @is_contender(first) and any second: Int { second != first and @is_contender(second) }
+  }
 
 pub fn Outcome.headline(self) -> Int? {
   match self {
@@ -60,13 +66,23 @@ pub fn Story.new(headlines: [Text]) -> Story {
   if texts.size < 2 { fail Refusal.too_few_headlines }
   if texts.any(text => text.is_empty()) { fail Refusal.blank_headline }
   if Set.of(texts).size < texts.size { fail Refusal.repeated_headline }
-  Story { texts }
+  story = Story { texts }
+  prove story.is_contender(1) and story.is_contender(2)
+  story
 }
 
 pub fn Story.has_headline(self, number: Int) -> Bool { 1 <= number <= @texts.size }
 
+pub spec fn Story.is_contender(self, number: Int) -> Bool {
+  1 <= number <= @texts.size and not @withdrawn.has(number) and not @retired.has(number)
+}
+
 fn Story.not_withdrawn(self) -> List<Int> {
-  claim every number in result { @has_headline(number) and not @withdrawn.has(number) }
+  claim every number: Int {
+    result.has(number) == (@has_headline(number) and not @withdrawn.has(number))
+  }
+
+  claim result.all_distinct(number => number)
 
   var numbers = List<Int>()
   for index in 0..@texts.size {
@@ -78,15 +94,35 @@ fn Story.not_withdrawn(self) -> List<Int> {
 
 // Returns the headlines that are neither withdrawn nor retired.
 pub fn Story.contenders(self) -> List<Int> {
-  claim every number in result { @has_headline(number) and not @withdrawn.has(number) }
+  claim every number: Int { result.has(number) == @is_contender(number) }
+  claim result.all_distinct(number => number)
 
   @not_withdrawn().filter(number => not @retired.has(number))
+}
+
+fn Story.rivals_of(self, number: Int) -> List<Int> {
+  claim every other: Int {
+    result.has(other) == (other != number and @is_contender(other))
+  }
+
+  claim if result is [first, second, ..] {
+    first != second and result.has(first) and result.has(second)
+  }
+
+  @contenders().filter(other => other != number)
 }
 
 // Returns the headlines that should be on the page. They share the story's traffic equally.
 pub fn Story.shown(self) -> List<Int> {
   claim every number in result { @has_headline(number) and not @withdrawn.has(number) }
   claim if result.size > 1 { @holds_slot }
+
+  // A split has every contender, and no headline that was retired.
+  claim if @stage is :starting | :running(_) {
+    every number: Int { result.has(number) == @is_contender(number) }
+  }
+
+  claim if @stage is :ended(outcome) { result.size <= 1 and result.first() == outcome.headline() }
 
   match @stage {
     :queued => copy @contenders().first_items(1)
@@ -112,6 +148,60 @@ pub fn Story.after(self, change: Change) -> Story fails Refusal {
   // Only admission takes a slot.
   claim if succeeds and result.holds_slot { @holds_slot or change is :admit }
 
+  // A slot is freed exactly when the publisher has accepted the trial's ending.
+  claim if succeeds and @holds_slot {
+    result.holds_slot
+      != (@stage is :ended(_) and change is :confirm(version, _) and version == @version)
+  }
+
+  // A running trial is never started again. An ended one stays ended, and its result stands until
+  // an editor overrides it or withdraws its headline.
+  claim if succeeds and @stage is :running(_) {
+    result.stage == @stage or result.stage is :ended(_)
+  }
+
+  claim if succeeds and @stage is :ended(outcome) and result.stage != @stage {
+    result.stage is :ended(:overridden(_))
+      and (change is :override(_) or (change is :withdraw(number) and outcome.headline() == number))
+  }
+
+  // An editor can choose any headline that wasn't withdrawn.
+  claim if change is :override(number) {
+    succeeds == (@has_headline(number) and not @withdrawn.has(number))
+  }
+
+  claim if succeeds and change is :override(number) { result.stage == :ended(:overridden(number)) }
+
+  // The worker can give a verdict on any running trial, and on no other. Retirement is for good.
+  claim if change is :retire(number) {
+    succeeds == (@stage is :running(_) and @is_contender(number))
+  }
+
+  claim if change is :expire { succeeds == (@stage is :running(_)) }
+  claim if succeeds and change is :retire(number) { result.retired.has(number) }
+  claim if succeeds { result.retired.has_all(@retired) }
+
+  // Each ending has its own cause, and a winner is the only contender that's left.
+  claim if succeeds and change is :expire { result.stage is :ended(:no_clear_difference(_)) }
+  claim if succeeds and result.stage != @stage and result.stage is :ended(outcome) {
+    match outcome {
+      :winner(kept) => change is :retire(_)
+        and every number: Int { result.is_contender(number) == (number == kept) }
+      :no_clear_difference(kept) => change is :expire and result.is_contender(kept)
+      :overridden(_) => change is :withdraw(_) | :override(_)
+    }
+  }
+
+  // New shares get a new version, which needs publishing until that very version is confirmed.
+  claim if succeeds { result.version >= @version }
+  claim if succeeds and result.shown() != @shown() {
+    result.version > @version and result.needs_publishing()
+  }
+
+  claim if succeeds and @needs_publishing() and not result.needs_publishing() {
+    change is :confirm(version, _) and version == result.version
+  }
+
   var next = match change {
     :withdraw(number) => @after_withdrawal(number)
     :override(number) => @after_override(number)
@@ -130,7 +220,7 @@ fn Story.after_withdrawal(self, number: Int) -> Story {
   if not @has_headline(number) { fail Refusal.no_such_headline }
 
   // An editor who leaves nothing to compare, or removes the trial's result, has decided it.
-  others = @contenders().filter(other => other != number)
+  others = @rivals_of(number)
   is_decided = if @stage is :ended(outcome) {
     outcome.headline() == number
   } else {
@@ -164,12 +254,14 @@ fn Story.after_confirmation(self, version: Int, at: Moment) -> Story {
 
 fn Story.after_retirement(self, number: Int) -> Story {
   if @stage is not :running(_) or not @contenders().has(number) { fail Refusal.out_of_turn }
-  others = @contenders().filter(other => other != number)
+  others = @rivals_of(number)
   stage: Stage = if others is [last] { :ended(:winner(last)) } else { @stage }
   Story { ..self, retired: @retired.union(Set.of([number])), stage }
 }
 
 fn Story.after_expiry(self) -> Story {
+  claim never panics
+
   if @stage is not :running(_) { fail Refusal.out_of_turn }
   first = @contenders().first() else panic("a running trial has at least two contenders")
   Story { ..self, stage: :ended(:no_clear_difference(first)) }

@@ -65,29 +65,52 @@ test "withdrawing a retired headline is urgent only if it may still be on the pa
   expect not trial_after([:retire(1), :confirm(3, noon), :withdraw(1)]).is_urgent()
 }
 
+test "an older request that's accepted late leaves the newer shares to be sent" {
+  late = trial_after([:retire(1), :withdraw(2), :confirm(3, noon)])
+  expect late.needs_publishing() and late.is_urgent() and late.holds_slot
+  expect not late.after(:confirm(4, noon)).after(:confirm(3, noon)).needs_publishing()
+  expect late.after(:confirm(5, noon)) fails :out_of_turn
+}
+
 type Number = Int where 0 <= it <= 4
-type Step = withdraw(Number) | override(Number) | retire(Number) | admit | confirm | expire
+type Step = withdraw(Number) | override(Number) | retire(Number) | admit | confirm(Lag) | expire
+
+// How many versions behind the newest one a request is, by the time that it's accepted.
+type Lag = Int where 0 <= it <= 2
 
 test "whatever happens, the page has a headline to show, and each version means one thing" (
   steps: List<Step>,
   has_started: Bool,
 ) {
   var story = if has_started { trial_after([]) } else { story_after([]) }
-  var versions = Map<Int, List<Int>>()
+  var versions = Map.of_pairs([(story.version, story.shown())])
+  var page_version = if has_started { 2 } else { 0 }
   for step in steps {
     change: Change = match step {
       :withdraw(number) => :withdraw(number)
       :override(number) => :override(number)
       :retire(number) => :retire(number)
       :admit => :admit
-      :confirm => :confirm(story.version, noon)
+      :confirm(lag) => :confirm(max(story.version - lag, 1), noon)
       :expire => :expire
     }
 
     had_ended = story.stage is :ended(_)
+    was_running = story.stage is :running(_)
     story = story.after(change) catch _ { continue }
     expect story.shown().is_empty() == (story.withdrawn.size == 3)
     expect versions.get_or_insert(story.version, story.shown()) == story.shown()
     expect story.stage is :ended(_) or (not had_ended and story.contenders().size >= 2)
+
+    // The publisher keeps the highest version that it's sent.
+    if change is :confirm(version, _) { page_version = max(page_version, version) }
+    page = versions.get(page_version) else []
+    expect story.needs_publishing() or page == story.shown()
+    expect story.needs_publishing() == (page_version != story.version)
+    expect page.size <= 1 or story.holds_slot
+    if story.stage is :running(_) and not was_running { expect page == story.contenders() }
+
+    // A trial that's waiting for the publisher is never forgotten, or it would keep its slot.
+    if story.holds_slot and story.stage is not :running(_) { expect story.needs_publishing() }
   }
 }
