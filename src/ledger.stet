@@ -41,7 +41,31 @@ pub type Ledger {
   }
   claim every id: Text { @waiting.items().count(due => due.id == id) <= 1 }
 
+  // No view is forgotten, and the first that's due is at the front.
+  claim every id, visit in @visits {
+    if visit.view is not none and not visit.is_counted { @waiting.items().any(due => due.id == id) }
+  }
+  claim is_heap(@waiting.items(), is_earlier)
+
 spec fn Ledger.visit(self, id: Str) -> Visit { @visits.get(id) else Visit {} }
+
+// Every view whose waiting period is over by then has been counted.
+pub spec fn Ledger.is_settled_to(self, time: Moment) -> Bool {
+  every _, visit in @visits {
+    if visit.view is some(view) and view.at + @wait <= time { visit.is_counted }
+  }
+}
+
+// A view that was counted still is, and no other is unless its waiting period is over by then.
+pub spec fn Ledger.counted_only_due(self, earlier: Ledger, time: Moment) -> Bool {
+  every id: Text {
+    if earlier.visit(id).is_counted {
+      @visit(id).is_counted
+    } else {
+      not @visit(id).is_counted or (@visit(id).view is some(view) and view.at + @wait <= time)
+    }
+  }
+}
 
 spec fn views_at(tallies: Map<Placement, Tally>, placement: Placement) -> Int {
   tallies.get(placement)?.views else 0
@@ -104,6 +128,8 @@ pub fn Ledger.add_click(edit self, id: Str, at: Moment) {
 // Counts the views whose waiting period is over, given that all clicks before `horizon` are in.
 pub fn Ledger.settle(edit self, horizon: Moment) {
   claim @horizon == max(old @horizon, horizon)
+  claim @is_settled_to(horizon)
+  claim @counted_only_due(old self, horizon)
   claim every id: Text {
     @visit(id).view == (old self).visit(id).view
       and @visit(id).clicked_at == (old self).visit(id).clicked_at
@@ -111,17 +137,21 @@ pub fn Ledger.settle(edit self, horizon: Moment) {
 
   @horizon = max(@horizon, horizon)
   while @waiting.peek() is some(next) and next.at <= horizon { @count_next() }
+  proof heap_root_is_minimum(@waiting.items(), is_earlier)
 }
 
 fn Ledger.count_next(edit self) {
   proved require @waiting.peek() is some(next) and next.at <= @horizon
   claim @horizon == old @horizon
+  claim (old @waiting).peek() is some(next) and @counted_only_due(old self, next.at)
   claim every id: Text {
     @visit(id).view == (old self).visit(id).view
       and @visit(id).clicked_at == (old self).visit(id).clicked_at
   }
 
   due = @waiting.pop(is_earlier) else panic("the heap has an item")
+  prove @waiting.items().count(other => other.id == due.id) == 0
+  prove every other in @waiting.items() { other.id != due.id }
   edit visit = @visits[due.id]
   view = visit.view else panic("only views wait")
   visit.is_counted = true
