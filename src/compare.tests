@@ -16,6 +16,7 @@ test "no data, a few clicks or a tie decides nothing" {
   expect loser_of([(1, 1, 1, 1), (2, 1, 1, 0)]) is none
   expect loser_of([(1, 1, 10, 10), (2, 1, 10, 0)]) is none
   expect loser_of([(1, 1, 5000, each(0, 5000)), (2, 2, 5000, 2500)]) is none
+  expect loser_of([(1, 1, 0, 0), (2, 1, 0, 0)]) is none
   clicks = each(0, 100, 5000)
   expect loser_of([(1, 1, 5000, clicks), (2, 1, 5000, clicks)]) is none
 }

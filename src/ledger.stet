@@ -2,7 +2,7 @@
 
 pub data Placement { headline: Int, position: Int }
 pub data View { at: Moment, placement: Placement }
-pub data Tally { views: Int = 0, clicks: Int = 0 }
+pub data Tally { views: Size = 0, clicks: Size = 0 }
 
 // What has arrived under one view's id. `clicked_at` is the time of its earliest click.
 pub data Visit { view: View? = none, clicked_at: Moment? = none, is_counted: Bool = false }

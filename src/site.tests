@@ -9,7 +9,22 @@ import ./publisher { Update }
 
 pub data Received { at: Moment, update: Update }
 
+// On an even page, every headline gets each position half of the time, and they're equally good
+// places. On a lopsided one, position 1 gets four times the clicks of position 2. The favored
+// headline is there four fifths of the time, and the others one fifth.
+pub type Layout = even | lopsided(favored: Int)
+
+// Returns a headline's position during that second, and whether readers notice it there.
+fn Layout.place(self, headline: Int, second: Int) -> (Int, Bool) {
+  match self {
+    :even => (1 + second % 2, true)
+    :lopsided(favored) if (headline == favored) != (second % 5 == 0) => (1, true)
+    :lopsided(_) => (2, second % 4 == 0)
+  }
+}
+
 pub shared type Site {
+  pub layout: Layout = :even,
   pub received: List<Received> = [],
   pub banned: Set<Text> = Set(),  // The texts that the publisher must not be sent any more.
   pub min_gap: Duration = 2s,
@@ -42,25 +57,26 @@ fn Site.publish(edit self, request: PeerRequest) -> FakeResponse {
   FakeResponse {}
 }
 
-// A story gets 12 views a second. Of a headline's views, every second one is clicked if its text
-// begins with "good", every fourth with "fair", and otherwise none.
-fn views_in(received: [Received], second: Int) -> List<(feed.View, Bool)> {
+// A story gets 12 views a second. Of a headline's views that are noticed, every second one is
+// clicked if its text begins with "good", every fourth with "fair", and otherwise none.
+fn views_in(received: [Received], layout: Layout, second: Int) -> List<(feed.View, Bool)> {
   var views = List<(feed.View, Bool)>()
   for id in Set.of(received.map(one => one.update.story)) {
     page = page_at(received, id, Moment.from_seconds(second)) else continue
     for share in page.shares {
+      (position, is_noticed) = layout.place(share.headline, second)
       for reader in 0..12 / page.shares.size {
         view = feed.View {
           story: id,
           view: "{second}-{share.headline}-{reader}",
           at: second * 1000,
           headline: share.headline,
-          position: 1 + second % 2,
+          position,
         }
 
         is_clicked = (share.text.starts_with("good") and reader % 2 == 0)
           or (share.text.starts_with("fair") and reader % 4 == 0)
-        views.push((view, is_clicked))
+        views.push((view, is_noticed and is_clicked))
       }
     }
   }
@@ -78,12 +94,12 @@ fn Site.events(self, request: PeerRequest) -> FakeResponse {
   until = min(from / 1000 + 20, now)
   var events = List<feed.Event>()
   for second in from.ceil_div(1000)..until {
-    for (view, _) in views_in(@received, second) {
+    for (view, _) in views_in(@received, @layout, second) {
       if request.peer == "views" or view.headline == 1 { events.push(:view(view)) }
     }
 
     if request.peer == "views" { continue }
-    for (view, is_clicked) in views_in(@received, second - click_delay_seconds) {
+    for (view, is_clicked) in views_in(@received, @layout, second - click_delay_seconds) {
       click = feed.Click { story: view.story, view: view.view, at: second * 1000 }
       if is_clicked { events.grow_by(2, :click(click)) }
     }

@@ -83,6 +83,35 @@ test "each view and click is counted once, whichever server is ahead and across 
   })
 }
 
+test "a headline that's mostly in a worse position doesn't lose to its equal" {
+  with_site(() => {
+    favored = each(1, 2)
+    Peers.layout = :lopsided(favored)
+    editor("submit storm good1 good2")
+    _ = start_worker("--wait 10s --duration 2m")
+    wait(150s)
+
+    // Over both positions, 306 of the favored headline's 720 views are clicked, and 144 of the
+    // other's.
+    high = "       position 1: 288 of 576 clicked\n       position 2: 18 of 144 clicked\n"
+    low = "       position 1: 72 of 144 clicked\n       position 2: 72 of 576 clicked\n"
+    (first, second) = if favored == 1 { (high, low) } else { (low, high) }
+    heading = "storm: no clear difference, headline 1 stays"
+    expect run_command("status storm").stdout
+      == "{heading}\n  1. 100%       good1\n{first}  2. 0%         good2\n{second}"
+  })
+}
+
+test "the better headline wins, though a better position gives its rival more clicks" {
+  with_site(() => {
+    Peers.layout = :lopsided(1)
+    editor("submit storm fair good")
+    _ = start_worker("--wait 10s")
+    wait(7m)
+    expect stage("storm") == "headline 2 won"
+  })
+}
+
 test "a trial waits for the server that has its clicks" {
   with_site(() => {
     editor("submit storm poor good")
