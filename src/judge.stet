@@ -4,6 +4,7 @@ import system
 import ./desk
 import ./feed { Event, Report }
 import ./journal { Entry, Journal, Stories }
+import ./ledger { Ledger }
 import ./progress { Progress }
 import ./story { Story }
 import ./trial { Trial }
@@ -33,6 +34,24 @@ fn next_to_admit(stories: Stories, max_trials: Int) -> Text? {
 
 // Takes in the servers' reports, each with its server's index, and acts on all that's known.
 pub fn Judge.review(edit self, reports: [(Size, Report)]) {
+  // Each report is heard, by all the trials that the journal has.
+  claim before Judge.track_running_trials(_) { Journal.refresh returned _ }
+  claim before Judge.hear(_, server, report) {
+    Judge.track_running_trials returned _ and reports.get(Judge.hear.calls.size) == (server, report)
+  }
+
+  // Only then are the trials settled, and never past the clock or a server that's waited for.
+  claim before Progress.horizon(_, now) {
+    last Clock.now returned now and Judge.hear.calls.size == reports.size
+  }
+
+  claim before Ledger.settle(_, horizon) { last Progress.horizon(_, _) returned horizon }
+  claim every id, running in @trials {
+    settled = running.evidence.horizon
+    @servers.is_read_to(settled)
+      or settled == ((old @trials).get(id)?.evidence.horizon else Moment.epoch())
+  }
+
   @log.refresh()  // This comes first, since the reports may have events of a trial that just began.
   @track_running_trials()
   for (server, report) in reports { @hear(server, report) }
@@ -48,6 +67,8 @@ pub fn Judge.review(edit self, reports: [(Size, Report)]) {
 }
 
 fn verdict_entry(id: Str, item: Story, running: Trial, horizon: Moment) -> Entry? {
+  proved require horizon <= running.evidence.horizon and running.evidence.is_settled_to(horizon)
+
   change = try running.verdict(item, horizon)
   Entry { at: Clock.now(), story: id, action: :change(change), counts: running.counts() }
 }
@@ -71,6 +92,20 @@ fn decide(edit log: Journal, choose: fn(Stories) -> Entry?) -> Bool {
 }
 
 fn Judge.track_running_trials(edit self) {
+  claim every id, item in @log.stories { @trials.has(id) == (item.stage is :running(_)) }
+
+  // A trial keeps its evidence, and a new one has the story's start and the policy's periods.
+  claim every id, running in @trials {
+    if (old @trials).get(id) is some(earlier) {
+      identical(running, earlier)
+    } else {
+      @log.stories.get(id)?.stage == :running(running.start)
+        and running.end == running.start + @policy.duration
+        and running.evidence.wait == @policy.wait
+        and running.evidence.horizon == Moment.epoch()
+    }
+  }
+
   @trials.retain((id, _) => @log.stories[id].stage is :running(_))
   for id, item in @log.stories {
     if item.stage is :running(start) and not @trials.has(id) {
@@ -80,6 +115,17 @@ fn Judge.track_running_trials(edit self) {
 }
 
 fn Judge.hear(edit self, server: Size, report: Report) {
+  // A server's progress is only what it reported, and no event of a running trial is dropped.
+  claim before Progress.advance(_, index, reached) {
+    index == server and report is :advanced(_, until) and reached == until
+  }
+
+  claim if report is :advanced(events, _) {
+    every event in events {
+      if @trials.get(event.story()) is some(running) { running.has_taken(event) }
+    }
+  }
+
   was_left_out = @servers.is_left_out(server)
   match report {
     :advanced(events, until) => {

@@ -47,7 +47,7 @@ pub type Ledger {
   }
   claim is_heap(@waiting.items(), is_earlier)
 
-spec fn Ledger.visit(self, id: Str) -> Visit { @visits.get(id) else Visit {} }
+pub spec fn Ledger.visit(self, id: Str) -> Visit { @visits.get(id) else Visit {} }
 
 // Every view whose waiting period is over by then has been counted.
 pub spec fn Ledger.is_settled_to(self, time: Moment) -> Bool {

@@ -7,16 +7,45 @@ import ./ledger { Ledger, Placement, View }
 import ./story { Change, Story }
 
 // The trial takes the views from `start` up to `end`.
-pub type Trial { pub readonly start: Moment, end: Moment, pub readonly evidence: Ledger }
+pub type Trial {
+  pub readonly start: Moment,
+  pub readonly end: Moment,
+  pub readonly evidence: Ledger,
+}
+  claim every id: Text {
+    if @evidence.visit(id).view is some(view) { @start <= view.at < @end }
+  }
 
 pub fn Trial.new(start: Moment, duration: Duration, wait: Duration) -> Trial {
+  claim result.start == start and result.end == start + duration and result.evidence.wait == wait
+  claim result.evidence.visits.is_empty() and result.evidence.horizon == Moment.epoch()
+
   Trial { start, end: start + duration, evidence: Ledger.new(wait) }
 }
 
 // Returns when the last view's waiting period is over.
 fn Trial.deadline(self) -> Moment { @end + @evidence.wait }
 
+// The event is in the evidence, unless it's from outside the trial's time.
+pub spec fn Trial.has_taken(self, event: Event) -> Bool {
+  match event {
+    :view(view) => if @start <= Moment.from_ms(view.at) < @end {
+      @evidence.visit(view.view).view is not none
+    }
+    :click(click) => if Moment.from_ms(click.at) < @end + @evidence.wait {
+      @evidence.visit(click.view).clicked_at is some(at) and at <= Moment.from_ms(click.at)
+    }
+  }
+}
+
 pub fn Trial.add(edit self, event: Event) {
+  claim @has_taken(event)
+  claim every other: Event {
+    if (old self).has_taken(other) { @has_taken(other) }
+  }
+
+  claim @evidence.horizon == old @evidence.horizon
+
   match event {
     :view(view) => {
       at = Moment.from_ms(view.at)
@@ -43,6 +72,25 @@ pub fn Trial.counts(self) -> List<Count> {
 
 // Returns the next change that the evidence calls for, once it's settled up to `horizon`.
 pub fn Trial.verdict(self, item: Story, horizon: Moment) -> Change? {
+  proved require horizon <= @evidence.horizon and @evidence.is_settled_to(horizon)
+
+  // A verdict is one that the story accepts, and a loser is behind in the counted views.
+  claim if result is some(change) { item.stage is :running(_) and change is :retire(_) | :expire }
+  claim if result is some(:retire(loser)) {
+    item.is_contender(loser) and any rival: Int {
+      item.is_contender(rival) and compare.is_behind_somewhere(@evidence.tallies, loser, rival)
+    }
+  }
+
+  // It gives up only when the last view has had its time and been counted, and then it's decided.
+  claim if result is some(:expire) {
+    horizon >= @end + @evidence.wait and every id: Text {
+      @evidence.visit(id).view is none or @evidence.visit(id).is_counted
+    }
+  }
+
+  claim if item.stage is :running(_) and horizon >= @end + @evidence.wait { result is not none }
+
   if item.stage is not :running(_) { return none }
   if compare.clearest_loss(@evidence.tallies, item.contenders(), item.texts.size) is some(loss) {
     return :retire(loss.loser)
