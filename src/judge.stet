@@ -11,7 +11,14 @@ import ./trial { Trial }
 
 pub data Policy { max_trials: Int, wait: Duration, duration: Duration, patience: Duration }
 
-pub type Judge { policy: Policy, log: Journal, servers: Progress, trials: Map<Text, Trial> = Map() }
+pub type Judge {
+  policy: Policy,
+  log: Journal,
+  servers: Progress,
+  trials: Map<Text, Trial> = Map(),
+  // When the last review began. A trial that has started since then may not be in `trials`.
+  reviewed_at: Moment = Moment.epoch(),
+}
 
 pub fn Judge.new(folder: Path, policy: Policy, server_count: Size) -> Judge {
   Judge { policy, log: Journal.new(folder), servers: Progress.new(server_count, policy.patience) }
@@ -52,6 +59,7 @@ pub fn Judge.review(edit self, reports: [(Size, Report)]) {
       or settled == ((old @trials).get(id)?.evidence.horizon else Moment.epoch())
   }
 
+  @reviewed_at = Clock.now()
   @log.refresh()  // This comes first, since the reports may have events of a trial that just began.
   @track_running_trials()
   for (server, report) in reports { @hear(server, report) }
@@ -145,9 +153,12 @@ fn Judge.hear(edit self, server: Size, report: Report) {
 }
 
 // Returns the time before which no trial needs events. The margin covers a trial that's just
-// starting.
-pub fn Judge.needed_from(self, now: Moment) -> Moment {
-  var earliest = now - feed.max_skew
+// starting. It's counted from the start of the last review, which may have been held up for longer.
+pub fn Judge.needed_from(self) -> Moment {
+  claim result <= @reviewed_at
+  claim every _, running in @trials { result <= running.start }
+
+  var earliest = @reviewed_at - feed.max_skew
   for _, running in @trials { earliest = min(earliest, running.start) }
   earliest
 }

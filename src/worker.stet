@@ -97,14 +97,14 @@ fn run_tasks(folder: Path, options: Options, api: web.Client, servers: [web.Clie
 
   // The feeds can't start until it's known which trials were running before.
   decider.review([])
-  with Needed = NeededFrom { time: decider.needed_from(Clock.now()) } {
+  with Needed = NeededFrom { time: decider.needed_from() } {
     // The queue is short, so that a backlog stays on the servers and not in memory.
     _ = queue.Queue<(Size, Report)>.new(servers.size).with_handle(
       reports => tasks.all(
         () => while not tasks.is_canceled() {
           batch = tasks.limit_waits(review_interval, () => queue.pop_many(reports, servers.size))
           decider.review(if take batch is :ok(heard) { heard } else { [] })
-          Needed.set(decider.needed_from(Clock.now()))
+          Needed.set(decider.needed_from())
         },
         () => tasks.each_index(servers.size, index => {
           var reader = Feed.new(index + 1, servers[index])
