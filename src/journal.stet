@@ -35,6 +35,10 @@ pub type Journal {
   bookmark: io.Bookmark? = none,
 }
 
+pub spec fn slots_taken(stories: Stories) -> Int { stories.count((_, item) => item.holds_slot) }
+
+pub spec fn Entry.is_admission(self) -> Bool { @action is :change(:admit) }
+
 // Nothing is read until the first `refresh` or `record`.
 pub fn Journal.new(folder: Path) -> Journal { Journal { path: "{folder}/journal.jsonl" } }
 
@@ -48,16 +52,21 @@ pub fn Journal.record(edit self, decide: fn(Stories) -> Entry?) -> Entry? {
   if log.change is :other and @end > 0 { fail Damage.rewritten }
   if log.change is not :same { @catch_up(edit log) }
   decision = decide(@stories)
-  if decision is some(entry) {
-    next = story_after(@stories, entry)
-    log.add("{json.encode(entry)}\n")
-    log.sync()
-    @keep(entry, next)
-    (@line_count, @end) = (@line_count + 1, log.size)
-  }
-
+  if decision is some(entry) { @append(edit log, entry) }
   @bookmark = log.into_bookmark()
   decision
+}
+
+// Every line is written here, so a rule about this function's calls covers all that's recorded.
+fn Journal.append(edit self, edit log: io.Appender, entry: Entry) {
+  claim slots_taken(@stories)
+    <= slots_taken(old @stories) + if entry.is_admission() { 1 } else { 0 }
+
+  next = story_after(@stories, entry)
+  log.add("{json.encode(entry)}\n")
+  log.sync()
+  @keep(entry, next)
+  (@line_count, @end) = (@line_count + 1, log.size)
 }
 
 fn Journal.catch_up(edit self, edit log: io.Appender) {

@@ -2,6 +2,7 @@
 import cli
 import io
 import ./desk
+import ./journal
 import ./story
 import ./worker
 
@@ -22,7 +23,18 @@ type StoryId = Text where not it.is_blank(), "can't be blank"
 
 Options is cli.Cli { dir as "--dir FOLDER", command as "COMMAND" }
 
+// Nothing gets into the journal in a way that the rule on `run` doesn't see.
+claim never uses io.Appender.add except [journal.Journal.append]
+claim never uses journal.Journal.append except [run]
+
 fn run(folder: Path, command: Command) {
+  // Only the worker admits a story, and only to a free slot. No other entry takes one.
+  claim before journal.Journal.append(recorded, _, entry) {
+    if entry.is_admission() {
+      command is :run(options) and journal.slots_taken(recorded.stories) < options.max_trials
+    }
+  }
+
   match command {
     :run(options) => worker.run(folder, options)
     :submit(id, headlines) => desk.submit(folder, id, headlines)

@@ -58,6 +58,32 @@ test "stories wait for a slot, and their trials end in each of the three ways" {
   })
 }
 
+test "a restart with a lower limit stops no trial, and admits no story until there's room" {
+  with_site(() => {
+    Peers.max_splits = 2
+    for id in ["a", "b", "c"] { editor("submit {id} good1 good2") }
+    first = start_worker("--max-trials 2")
+    wait(10s)
+    first.signal(:kill)
+    _ = start_worker("--max-trials 1")
+    wait(5s)
+    expect stage("a").starts_with("running") and stage("b").starts_with("running")
+    editor("override a 1")
+    wait(10s)
+    expect stage("c") == "queued"
+
+    // The split is on the page until the publisher accepts the ending, so it keeps its slot.
+    Peers.max_splits = 1
+    set_peer("publisher", :status(503))
+    editor("override b 1")
+    wait(10s)
+    expect stage("c") == "queued"
+    set_peer("publisher", :ok)
+    wait(10s)
+    expect stage("c").starts_with("running")
+  })
+}
+
 // A minute has 30 seconds in each position, with 6 views a second of each headline.
 const even_result = """
   storm: no clear difference, headline 1 stays
