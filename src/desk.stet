@@ -18,6 +18,13 @@ pub fn submit(folder: Path, id: Str, headlines: List<Text>) {
 
 // Returns only when no request that has this headline is still being sent.
 pub fn withdraw(folder: Path, id: Str, number: Int) {
+  claim if succeeds { publisher.lock_sending(folder) returned _ }
+  claim before publisher.lock_sending(_, _) {
+    any Journal.append(_, _, entry) returned _ {
+      entry.story == id and entry.action == :change(:withdraw(number))
+    }
+  }
+
   record(folder, id, :change(:withdraw(number)))
   _lock = publisher.lock_sending(folder, publisher.request_timeout * 6) catch e {
     fail error.other("the withdrawal is recorded, but the worker may be sending the headline: {e}")

@@ -34,6 +34,12 @@ pub type Journal {
   end: Size = 0,  // Where the last line that was read ends.
   bookmark: io.Bookmark? = none,
 }
+  // No line that's read or written loses a story, or undoes what was decided about it. `record`
+  // only changes the stories through the other methods, and a claim on it would have to hold for
+  // any `decide`.
+  claim every method except [record] {
+    every id, earlier in old @stories { @stories.get(id) is some(item) and item.follows(earlier) }
+  }
 
 pub spec fn slots_taken(stories: Stories) -> Int { stories.count((_, item) => item.holds_slot) }
 
@@ -61,6 +67,11 @@ pub fn Journal.record(edit self, decide: fn(Stories) -> Entry?) -> Entry? {
 fn Journal.append(edit self, edit log: io.Appender, entry: Entry) {
   claim slots_taken(@stories)
     <= slots_taken(old @stories) + if entry.is_admission() { 1 } else { 0 }
+
+  // An entry that was recorded is on the disk.
+  claim if succeeds {
+    io.Appender.add returned _ and after io.Appender.add returned _ { io.Appender.sync returned _ }
+  }
 
   next = story_after(@stories, entry)
   log.add("{json.encode(entry)}\n")
@@ -94,6 +105,8 @@ fn Journal.replay(edit self, line: [u8]) {
 }
 
 fn Journal.keep(edit self, entry: Entry, take next: Story) {
+  proved require if @stories.get(entry.story) is some(earlier) { next.follows(earlier) }
+
   @stories[entry.story] = next
   if entry.counts is some(counts) { @counts[entry.story] = counts }
 }

@@ -35,6 +35,11 @@ fn run(folder: Path, command: Command) {
     }
   }
 
+  // The worker never records an editor's decision, so it can't replace one.
+  claim before journal.Journal.append(_, _, entry) {
+    if command is :run(_) { entry.action is not :change(:override(_) | :withdraw(_)) }
+  }
+
   match command {
     :run(options) => worker.run(folder, options)
     :submit(id, headlines) => desk.submit(folder, id, headlines)

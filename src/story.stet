@@ -77,6 +77,16 @@ pub spec fn Story.is_contender(self, number: Int) -> Bool {
   1 <= number <= @texts.size and not @withdrawn.has(number) and not @retired.has(number)
 }
 
+// Nothing that had been decided about the story has been undone.
+pub spec fn Story.follows(self, earlier: Story) -> Bool {
+  @texts == earlier.texts
+    and @version >= earlier.version
+    and (every number in earlier.withdrawn { @withdrawn.has(number) })
+    and (every number in earlier.retired { @retired.has(number) })
+    and (earlier.stage is not :ended(_) or @stage is :ended(_))
+    and (earlier.stage is not :ended(:overridden(_)) or @stage is :ended(:overridden(_)))
+}
+
 fn Story.not_withdrawn(self) -> List<Int> {
   claim every number: Int {
     result.has(number) == (@has_headline(number) and not @withdrawn.has(number))
@@ -138,6 +148,8 @@ pub fn Story.is_urgent(self) -> Bool { @confirmed_version < @edited_version }
 
 // Returns the story as it is after the change.
 pub fn Story.after(self, change: Change) -> Story fails Refusal {
+  claim if succeeds { result.follows(self) }
+
   // Any headline can be withdrawn, and nothing undoes that or gives its number another text.
   claim if change is :withdraw(number) { succeeds == @has_headline(number) }
   claim if succeeds and change is :withdraw(number) { result.withdrawn.has(number) }
