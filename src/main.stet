@@ -1,8 +1,11 @@
 // The command line. README.md describes each command.
 import cli
 import io
+import web
 import ./desk
+import ./feed
 import ./journal
+import ./publisher
 import ./story
 import ./worker
 
@@ -26,6 +29,11 @@ Options is cli.Cli { dir as "--dir FOLDER", command as "COMMAND" }
 // Nothing gets into the journal in a way that the rule on `run` doesn't see.
 claim never uses io.Appender.add except [journal.Journal.append]
 claim never uses journal.Journal.append except [run]
+
+// The only requests are the feeds' and those that the publisher's task makes at its pace.
+claim never uses web.Client.send except [publisher.post, feed.Feed.fetch]
+claim never uses publisher.post except [publisher.Sender.take_turn]
+claim never uses publisher.Sender.take_turn except [publisher.run]
 
 fn run(folder: Path, command: Command) {
   // Only the worker admits a story, and only to a free slot. No other entry takes one.

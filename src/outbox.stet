@@ -10,6 +10,9 @@ pub fn Outbox.new() -> Outbox { Outbox {} }
 // Editors' decisions go first, and otherwise the story that has waited longest. The story leaves
 // the line, and rejoins at the back if it still needs publishing.
 pub fn Outbox.next(edit self, stories: Stories) -> Text? {
+  // The publisher's task is never idle while a story needs publishing.
+  claim if stories.any((_, item) => item.needs_publishing()) { result is not none }
+
   for id, item in stories {
     if item.needs_publishing() { @waiting.add(id) }
   }
@@ -18,6 +21,10 @@ pub fn Outbox.next(edit self, stories: Stories) -> Text? {
   // publisher always rejects can't take them all.
   rush_failed = @rushed.take() is some((id, version)) and stories[id].confirmed_version < version
   line = @waiting.keys()
+  prove every id, item in stories {
+    if item.needs_publishing() { @waiting.has(id) and line.has(id) }
+  }
+
   urgent = if rush_failed { none } else { line.first_where(id => stories[id].is_urgent()) }
   chosen = try (urgent else line.first())
   if urgent is not none { @rushed = (chosen, stories[chosen].version) }

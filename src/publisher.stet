@@ -18,6 +18,7 @@ pub data Share { headline: Int, text: Text, share: F64 }
 pub Update is Json
 
 fn update_for(id: Str, item: Story) -> Update {
+  claim result.story == id and result.version == item.version
   claim result.shares.map(share => share.headline) == item.shown()
   claim every share in result.shares {
     not item.withdrawn.has(share.headline) and item.texts.get(share.headline - 1) == share.text
@@ -37,21 +38,66 @@ pub fn lock_sending(folder: Path, wait: Duration) -> io.Lock { io.lock("{folder}
 
 type Sender { folder: Path, api: web.Client, pace: Duration, log: Journal, line: Outbox }
 
+// Returns false if the task was stopped first. A claim can name this, but not `tasks.sleep`.
+fn rest(time: Duration) -> Bool { tasks.sleep(time) is :woke }
+
+spec fn has_rested(pace: Duration) -> Bool {
+  any rest(time) returned true { time >= pace }
+}
+
+// There has been a rest since this run began, and since each of its requests ended.
+spec fn may_post(pace: Duration) -> Bool {
+  has_rested(pace) and after post returned _ { has_rested(pace) }
+}
+
 // Leaves at least `pace` between the end of one request and the start of the next. It also waits
 // before the first, since an earlier run may have just sent one.
 pub fn run(folder: Path, api: web.Client, pace: Duration) {
+  claim before post(_, _, _) { may_post(pace) }
+
   var sender = Sender { folder, api, pace, log: Journal.new(folder), line: Outbox.new() }
   var pause = pace
-  while tasks.sleep(pause) is :woke { pause = sender.take_turn() }
+  while rest(pause) {
+    invariant sender.pace == pace and (pause >= pace or may_post(pace))
+
+    pause = sender.take_turn()
+  }
 }
 
 // Returns how long to wait before the next turn.
 fn Sender.take_turn(edit self) -> Duration {
-  _lock = lock_sending(@folder, forever)
+  claim post.calls.size <= 1
+  claim if succeeds and post called { result >= @pace }
+
+  // What's sent is a story's newest shares, as read from the journal under the sending lock.
+  claim before Journal.refresh(_) { lock_sending(old @folder) returned _ }
+  claim before post(_, update, _) {
+    any Journal.refresh(log) returned _ {
+      log.stories.get(update.story) is some(item)
+        and update.version == item.version
+        and update.shares.map(share => share.headline) == item.shown()
+        and every share in update.shares {
+          not item.withdrawn.has(share.headline)
+            and item.texts.get(share.headline - 1) == share.text
+        }
+    }
+  }
+
+  // Only the version that the publisher accepted is confirmed, and not one that has come since.
+  claim before Journal.append(_, _, entry) {
+    any post(_, update, _) returned :response(response) {
+      response.ok()
+        and entry.story == update.story
+        and entry.action is :change(:confirm(version, _))
+        and version == update.version
+    }
+  }
+
+  lock = lock_sending(@folder, forever)
   @log.refresh()
   id = @line.next(@log.stories) else return idle_pause
   update = update_for(id, @log.stories[id])
-  result = @api.send("/shares", web.Request { method: "POST", body: :json(json.encode(update)) })
+  result = post(@api, update, lock)
   if result is :response(response) and response.ok() {
     // This may start a trial, so the time is read while the journal is locked. With an earlier
     // time, the judge could already have dropped some of the trial's events.
@@ -66,4 +112,11 @@ fn Sender.take_turn(edit self) -> Duration {
   Log.line("{id}: not published, and will be sent again: {system.unquoted_line(result.describe())}")
   requested = if result is :response(response) { response.retry_after(Clock.now()) } else { none }
   max(@pace, requested else 0s)
+}
+
+// This takes the sending lock so that it can't be called without it.
+fn post(api: web.Client, update: Update, _lock: io.Lock) -> web.SendResult {
+  claim web.Client.send.calls.size == 1
+
+  api.send("/shares", web.Request { method: "POST", body: :json(json.encode(update)) })
 }

@@ -1,8 +1,10 @@
 // These tests run the real worker against the fake publisher in site.tests.
 import server/scenarios {
-  Behavior, Peers, checkpoint, peer_address, run_command, set_peer, set_peer_behavior, wait,
+  Behavior, Peers, checkpoint, main_host, peer_address, run_command, set_peer, set_peer_behavior,
+  wait,
 }
 import ./main
+import ./publisher
 import ./site { Site, editor, start_worker }
 
 with scenarios
@@ -52,6 +54,22 @@ test "a withdrawal waits for a request that's under way" {
     expect Peers.received.size == 1
     Peers.banned.add("A")
     wait(10s)
+    expect Peers.on_page("storm") == "B"
+  })
+}
+
+test "a withdrawal that can't tell whether a request has ended says so, and still stands" {
+  with_site(() => {
+    editor("submit storm A B")
+    result = main_host().run_function(() => {
+      _lock = publisher.lock_sending("trials", 0s) catch e { panic("can't take the lock: {e}") }
+      run_command("withdraw storm 1")
+    })
+
+    expect result.exit_code == 3 and result.stderr.contains("the withdrawal is recorded")
+    Peers.banned.add("A")
+    _ = start_worker()
+    wait(5s)
     expect Peers.on_page("storm") == "B"
   })
 }
