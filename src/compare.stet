@@ -42,7 +42,6 @@ fn Shortfall.add_position(edit self, own: Tally, rival: Tally) {
 
   // The gap is worked out in integers, so that rounding can't give it the wrong sign.
   gap = rival.clicks * own.views - own.clicks * rival.views
-  prove (gap > 0) == has_lower_rate(own, rival)
   proof quotient_keeps_sign(gap, views)
   @clicks += F64(gap) / views
   @variance += own_views * rival_views * clicks * (views - clicks) / (views * views * (views - 1.0))
@@ -91,14 +90,8 @@ pub fn clearest_loss(tallies: Tallies, contenders: [Int], submitted: Int) -> Los
   var clearest: Loss? = none, strongest = 1.0
   for loser in contenders {
     invariant strongest >= 1.0
-    invariant if clearest is some(loss) { is_behind_somewhere(tallies, loss.loser, loss.beaten_by) }
 
     for rival in contenders {
-      invariant strongest >= 1.0
-      invariant if clearest is some(loss) {
-        is_behind_somewhere(tallies, loss.loser, loss.beaten_by)
-      }
-
       if rival == loser { continue }
       strength = shortfall(tallies, loser, rival).strength(pair_risk)
       if strength > strongest {

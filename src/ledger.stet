@@ -137,6 +137,8 @@ pub fn Ledger.settle(edit self, horizon: Moment) {
 
   @horizon = max(@horizon, horizon)
   while @waiting.peek() is some(next) and next.at <= horizon { @count_next() }
+
+  // The view at the front isn't due, so no other is.
   proof heap_root_is_minimum(@waiting.items(), is_earlier)
 }
 
