@@ -37,6 +37,8 @@ SPEC.md is a brief, so these were decided without the owner.
 - A withdrawal reaches the page with the worker's next request, so not while the worker is stopped.
   If `withdraw` can't tell within 30 s that the worker's request has ended, it exits with 3, and the
   withdrawal still stands.
+- The publisher may still act on a request that timed out, or whose worker was killed, after a
+  withdrawal has returned. The next version replaces it.
 - Withdrawals and overrides are published first. A request that fails is sent again with the newest
   shares, and no sooner than the publisher's Retry-After, which a restart forgets.
 - Of two views with one id, the first to arrive counts. A click that's stamped before its view

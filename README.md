@@ -53,18 +53,45 @@ worker asks again from the start of its oldest running trial.
 It has to keep each story's highest version, and answer 2xx even to an older or repeated one.
 
 ## What's proved
-- A view's id adds one view and at most one click to the counts. The first view and the earliest
-  click for an id are kept, in whichever order they arrive.
-- A view isn't counted before the ledger has been settled past its waiting period. The time that
-  it's settled to is never ahead of the clock, or of a server that's still waited for. That the
-  worker connects these two, and that every due view does get counted, is only tested.
-- Any of a story's headlines can be withdrawn, nothing undoes that, and an update that's built from
-  the story never has it. That the worker builds each request from the latest journal is only tested.
-- A queued story is picked for a slot exactly when fewer than the limit are taken, and only a story
-  with a slot has its traffic split. That nothing else admits a story is only tested.
+The numbers are those of the rules in NOTES.md. Each proof is about one run of the program.
 
-The rest is only tested: the statistics, the outcomes, the pace, and recovery from kills, power cuts
-and network faults, which are simulated.
+1. **Counting.** A view's id adds one view and at most one click to the counts. The first view and
+   the earliest click for an id are kept, in whichever order they arrive. A running trial takes each
+   reported event from its time. Asking the servers for the right events, and reading their answers,
+   is only tested.
+2. **Waiting.** A view is counted only once its waiting period is over, by the clock and on every
+   server that's still waited for. By the time of a verdict, every such view has been counted. The
+   servers are never all left out. When one is left out is only tested.
+3. **Withdrawals.** Any of a story's headlines can be withdrawn, and no later entry in the journal
+   undoes that. `withdraw` succeeds only after it has synced its entry and then taken the sending
+   lock. The worker takes that lock before it reads the journal, and the update that it then sends
+   has no headline that's withdrawn there. Writing and reading the JSON, and that the lock and the
+   sync do their jobs, is only tested.
+4. **Positions.** A headline is retired only if its counted views have a lower click rate than
+   another contender's in some position where both were seen. That the difference is clear when all
+   the positions are added up, and that a clear loser is found, is only tested.
+5. **Slots.** Only an admission takes a slot, and the worker records one only while fewer than
+   `--max-trials` are taken. Only a story with a slot has its traffic split, and the slot is freed
+   exactly when its ending is confirmed. A queued story is picked whenever there's room, though
+   that it's the oldest, and is then admitted, is only tested.
+6. **Publishing.** The worker sleeps for at least the pace before its first request, and between the
+   end of each and the next. A story's version goes up whenever its headlines change, and it needs
+   publishing until that version is confirmed. Only a version that the publisher accepted is
+   confirmed. That `--pace` sets the pace, that the shares are equal, and that every story gets its
+   turn, is only tested.
+7. **Endings.** An ended trial stays ended, and the worker never changes its result or an editor's
+   override. A retired headline stays out of the split, and a winner is the only contender left.
+   A trial that's settled past its last view's waiting period always has a verdict, and "no clear
+   difference" never comes sooner. That the servers get that far, and that the worker records each
+   verdict, is only tested.
+
+Recovery is only tested. Simulations kill the worker and the commands, cut the power, and fail the
+disk and the network, mostly with one fault at a time. They check that the counts come out exact,
+that a withdrawal which succeeded is obeyed from then on and isn't lost, that the pace and the limit
+are kept, and that the page ends up with the newest shares.
+
+The journal is checked at run time. Each entry has to be one that its story accepts, both when it's
+written and when it's read.
 
 ## Size
 test/load.py, with 20 servers and 8 million views that each came twice, took 17 s of CPU and 1.3 GB,
