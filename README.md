@@ -65,8 +65,8 @@ The numbers are those of the rules in NOTES.md. Each proof is about one run of t
 3. **Withdrawals.** Any of a story's headlines can be withdrawn, and no later entry in the journal
    undoes that. `withdraw` succeeds only after it has synced its entry and then taken the sending
    lock. The worker takes that lock before it reads the journal, and the update that it then sends
-   has no headline that's withdrawn there. Writing and reading the JSON, and that the lock and the
-   sync do their jobs, is only tested.
+   has no headline that's withdrawn there. Writing and replaying the journal's lines, the request's
+   JSON, and that the lock and the sync do their jobs, are only tested.
 4. **Positions.** A headline is retired only if its counted views have a lower click rate than
    another contender's in some position where both were seen. That the difference is clear when all
    the positions are added up, and that a clear loser is found, is only tested.
@@ -77,13 +77,13 @@ The numbers are those of the rules in NOTES.md. Each proof is about one run of t
 6. **Publishing.** The worker sleeps for at least the pace before its first request, and between the
    end of each and the next. A story's version goes up whenever its headlines change, and it needs
    publishing until that version is confirmed. Only a version that the publisher accepted is
-   confirmed. That `--pace` sets the pace, that the shares are equal, and that every story gets its
-   turn, is only tested.
+   confirmed. That `--pace` is the time that really passes, that the shares are equal, and that
+   every story gets its turn, is only tested.
 7. **Endings.** An ended trial stays ended, and the worker never changes its result or an editor's
    override. A retired headline stays out of the split, and a winner is the only contender left.
    A trial that's settled past its last view's waiting period always has a verdict, and "no clear
-   difference" never comes sooner. That the servers get that far, and that the worker records each
-   verdict, is only tested.
+   difference" never comes sooner. The judge records nothing but verdicts and admissions. That the
+   servers get that far, and that each verdict is recorded for its own story, is only tested.
 
 Recovery is only tested. Simulations kill the worker and the commands, cut the power, and fail the
 disk and the network, mostly with one fault at a time. They check that the counts come out exact,

@@ -59,6 +59,15 @@ pub fn Judge.review(edit self, reports: [(Size, Report)]) {
       or settled == ((old @trials).get(id)?.evidence.horizon else Moment.epoch())
   }
 
+  // Apart from admissions, all that's recorded is a trial's verdict on the story as it is by then.
+  claim before Journal.append(recorded, _, entry) {
+    entry.is_admission()
+      or (last Trial.verdict(_, item, _) returned some(change)
+        and entry.action == :change(change)
+        and recorded.stories.get(entry.story) is some(current)
+        and identical(item, current))
+  }
+
   @reviewed_at = Clock.now()
   @log.refresh()  // This comes first, since the reports may have events of a trial that just began.
   @track_running_trials()
