@@ -88,6 +88,18 @@ test "the publisher's Retry-After is obeyed" {
   })
 }
 
+test "a withdrawal goes first, though the publisher takes only every second request" {
+  with_site(() => {
+    Peers.rate_limit = 3s
+    for id in ["a", "b", "c", "d"] { editor("submit {id} A B") }
+    _ = start_worker()
+    wait(3s)
+    editor("withdraw a 1")
+    wait(4s)
+    expect Peers.on_page("a") == "B"
+  })
+}
+
 test "restarts don't get around the pace, and nothing confirmed is sent twice" {
   with_site(() => {
     for id in ["a", "b", "c"] { editor("submit {id} A B") }

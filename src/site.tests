@@ -29,6 +29,8 @@ pub shared type Site {
   pub banned: Set<Text> = Set(),  // The texts that the publisher must not be sent any more.
   pub min_gap: Duration = 2s,
   pub max_splits: Int = 4,
+  pub rate_limit: Duration = 0s,  // After it takes a request, it answers 429 for this long.
+  pub busy_until: Moment = Moment.epoch(),
 }
 
 // Returns the update that was in force for a story at that time.
@@ -49,6 +51,8 @@ fn Site.publish(edit self, request: PeerRequest) -> FakeResponse {
     }
   }
 
+  if request.at < @busy_until { return FakeResponse { status: 429 } }
+  @busy_until = request.at + @rate_limit
   @received.push(Received { at: request.at, update })
   ids = Set.of(@received.map(one => one.update.story))
   splits =
