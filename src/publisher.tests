@@ -100,6 +100,36 @@ test "a withdrawal goes first, though the publisher takes only every second requ
   })
 }
 
+data Plan { is_edited: Bool, is_rejected: Bool }
+type LimitSeconds = Int where 0 <= it <= 7
+
+test "whatever the publisher's limit, each story gets its turn, and editors' decisions go first" (
+  plans: [Plan; 4],
+  limit: LimitSeconds,
+) {
+  with_site(() => {
+    Peers.rate_limit = 1s * limit
+    Peers.busy_until = Clock.now() + 1s * limit
+    for id, plan in plans {
+      editor("submit {id} A B")
+      if plan.is_edited { editor("withdraw {id} 1") }
+      if plan.is_rejected { Peers.rejected.add("{id}") }
+    }
+
+    // This is time for two turns each, since a rejected decision may take every second turn.
+    _ = start_worker()
+    wait((2s + 1s * limit) * 2 * plans.size)
+    for id, plan in plans {
+      if plan.is_rejected { continue }
+      expect Peers.on_page("{id}") == if plan.is_edited { "B" } else { "A B" }
+    }
+
+    if not plans.any(plan => plan.is_edited and plan.is_rejected) {
+      expect Peers.received.map(one => one.update.shares.size).is_sorted()
+    }
+  })
+}
+
 test "restarts don't get around the pace, and nothing confirmed is sent twice" {
   with_site(() => {
     for id in ["a", "b", "c"] { editor("submit {id} A B") }
