@@ -40,7 +40,9 @@ SPEC.md is a brief, so these were decided without the owner.
 - The publisher may still act on a request that timed out, or whose worker was killed, after a
   withdrawal has returned. The next version replaces it.
 - Withdrawals and overrides are published first. A request that fails is sent again with the newest
-  shares, and no sooner than the publisher's Retry-After, which a restart forgets.
+  shares, and no sooner than the publisher's Retry-After, which a restart forgets. After a 429 the
+  story keeps its place in line. After any other failure it goes to the back, and if it was an
+  editor's decision, the story that has waited longest gets one turn.
 - Of two views with one id, the first to arrive counts. A click that's stamped before its view
   counts, and one stamped at or after the end of the waiting period doesn't.
 - A malformed event is skipped and logged. A server whose clock is over a minute ahead is treated as

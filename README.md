@@ -50,7 +50,8 @@ worker asks again from the start of its oldest running trial.
 
     {"story": "storm", "version": 3, "shares": [{"headline": 2, "text": "No school today", "share": 1}]}
 
-It has to keep each story's highest version, and answer 2xx even to an older or repeated one.
+It has to keep each story's highest version, and answer 2xx even to an older or repeated one. If it's
+called too often, it has to answer 429, which is taken to be about every story.
 
 ## What's proved
 The numbers are those of the rules in NOTES.md. Each proof is about one run of the program.

@@ -8,7 +8,9 @@ fn turns(urgent: [Str], rejected: [Str]) -> Text {
   for _ in 0..6 {
     id = outbox.next(stories) else break
     order.add(id)
-    if not rejected.has(id) {
+    answer: Answer = if rejected.has(id) { :failed } else { :accepted }
+    outbox.end_turn(id, stories[id].is_urgent(), answer)
+    if answer is :accepted {
       stories[id] = stories[id].after(:confirm(stories[id].version, Moment.epoch()))
     }
   }

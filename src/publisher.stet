@@ -5,7 +5,7 @@ import system
 import tasks
 import web
 import ./journal { Entry, Journal }
-import ./outbox { Outbox }
+import ./outbox { Answer, Outbox }
 import ./story { Story }
 
 pub const request_timeout = 5s
@@ -98,7 +98,9 @@ fn Sender.take_turn(edit self) -> Duration {
   id = @line.next(@log.stories) else return idle_pause
   update = update_for(id, @log.stories[id])
   result = post(@api, update, lock)
-  if result is :response(response) and response.ok() {
+  answer = answer_of(result)
+  @line.end_turn(id, @log.stories[id].is_urgent(), answer)
+  if answer is :accepted {
     // This may start a trial, so the time is read while the journal is locked. With an earlier
     // time, the judge could already have dropped some of the trial's events.
     _ = @log.record(_ => {
@@ -112,6 +114,14 @@ fn Sender.take_turn(edit self) -> Duration {
   Log.line("{id}: not published, and will be sent again: {system.unquoted_line(result.describe())}")
   requested = if result is :response(response) { response.retry_after(Clock.now()) } else { none }
   max(@pace, requested else 0s)
+}
+
+fn answer_of(sent: web.SendResult) -> Answer {
+  match sent {
+    :response(response) if response.ok() => :accepted
+    :response(response) if response.status == 429 => :too_soon
+    else => :failed
+  }
 }
 
 // This takes the sending lock so that it can't be called without it.
