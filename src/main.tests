@@ -70,6 +70,16 @@ test "a line that a crash cut short is dropped" {
   })
 }
 
+test "a withdrawal stands if the journal is saved without its last newline" {
+  with_story(() => {
+    expect run_command("withdraw storm 1") == CommandResult {}
+    saved = read_file(journal_path) else panic("a story was submitted")
+    write_file(journal_path, saved.trim_end())
+    expect run_command("status").stdout.contains("1. withdrawn")
+    expect read_file(journal_path) == saved
+  })
+}
+
 test "a damaged line is never skipped, since it could be a withdrawal" {
   with_story(() => {
     add_to_journal("nonsense\n")
