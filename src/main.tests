@@ -80,9 +80,29 @@ test "a withdrawal stands if the journal is saved without its last newline" {
   })
 }
 
+test "wherever the journal ends, each entry that's all there stands, and more can be added" {
+  with_story(() => {
+    for number in 1..=2 {
+      expect run_command("withdraw storm {number}") == CommandResult {}
+    }
+
+    saved = read_file(journal_path) else panic("a story was submitted")
+    [submission, first, second] = saved.lines() else panic("there are three entries")
+    kept = saved[..each(submission.size..saved.size)]
+
+    // A power cut can leave zeros in place of what's lost.
+    write_file(journal_path, kept + "\u{0}".repeat(each(0, saved.size - kept.size)))
+    expect run_command("withdraw storm 3") == CommandResult {}
+    status = run_command("status").stdout
+    expect status.contains("1. withdrawn") == kept.contains(first)
+    expect status.contains("2. withdrawn") == kept.contains(second)
+    expect status.contains("3. withdrawn")
+  })
+}
+
 test "a damaged line is never skipped, since it could be a withdrawal" {
   with_story(() => {
-    add_to_journal("nonsense\n")
+    add_to_journal(each("nonsense\n", `{"story":"storm","action":{"change":{"withdraw":1}}}`))
     expect run_command("status")
       == CommandResult { exit_code: 3, stderr: "headlines: line 2 of the journal is damaged\n" }
   })
