@@ -50,4 +50,5 @@ SPEC.md is a brief, so these were decided without the owner.
   in the order of their `--server` options.
 - A restart applies its options to the running trials too, but a lower `--max-trials` stops none.
 - A damaged journal stops every command until someone mends it. Only a last line that a crash cut
-  short is dropped. Every command, even `status`, needs permission to write the journal.
+  short is dropped, and not one that just lacks its newline. Every command, even `status`, needs
+  permission to write the journal.

@@ -63,7 +63,7 @@ pub fn Journal.record(edit self, decide: fn(Stories) -> Entry?) -> Entry? {
   decision
 }
 
-// Every line is written here, so a rule about this function's calls covers all that's recorded.
+// Every entry is written here, so a rule about this function's calls covers all that's recorded.
 fn Journal.append(edit self, edit log: io.Appender, entry: Entry) {
   claim slots_taken(@stories)
     <= slots_taken(old @stories) + if entry.is_admission() { 1 } else { 0 }
@@ -87,9 +87,17 @@ fn Journal.catch_up(edit self, edit log: io.Appender) {
   while rest.cut('\n') is (line, some(after)) {
     // A power cut can leave zeros in the line that was being written, which nobody has acted on.
     if after.is_empty() and line.has(0) { break }
-    @replay(line) catch _ { fail Damage.bad_line(@line_count + 1) }
-    (@line_count, @end) = (@line_count + 1, @end + line.size + 1)
+    @replay(line)
     rest = after
+  }
+
+  // Part of an entry is never JSON. So a last line that is has only lost its newline, perhaps to
+  // someone's text editor, and may be a withdrawal that was acted on.
+  unended = rest.trim_end_chars("\u{0}")
+  if unended.utf8() is some(text) and json.RawJson.read_json(text) is not none {
+    @replay(unended)
+    log.cut_to(@end - 1)
+    end_line(edit log)
   }
 
   log.cut_to(@end)
@@ -99,9 +107,17 @@ fn Journal.catch_up(edit self, edit log: io.Appender) {
   log.sync()
 }
 
+fn end_line(edit log: io.Appender) {
+  claim before io.Appender.add(_, added) { added == "\n".bytes }
+
+  log.add("\n")
+}
+
 fn Journal.replay(edit self, line: [u8]) {
-  entry = json.decode_saved<Entry>(line)
-  @keep(entry, story_after(@stories, entry))
+  damage = Damage.bad_line(@line_count + 1)
+  entry = json.decode_saved<Entry>(line) catch _ { fail damage }
+  @keep(entry, story_after(@stories, entry) catch _ { fail damage })
+  (@line_count, @end) = (@line_count + 1, @end + line.size + 1)
 }
 
 fn Journal.keep(edit self, entry: Entry, take next: Story) {

@@ -27,7 +27,7 @@ type StoryId = Text where not it.is_blank(), "can't be blank"
 Options is cli.Cli { dir as "--dir FOLDER", command as "COMMAND" }
 
 // Nothing gets into the journal in a way that the rule on `run` doesn't see.
-claim never uses io.Appender.add except [journal.Journal.append]
+claim never uses io.Appender.add except [journal.Journal.append, journal.end_line]
 claim never uses journal.Journal.append except [run]
 
 // The only requests are the feeds' and those that the publisher's task makes at its pace.
