@@ -1,0 +1,107 @@
+// These tests run the real worker against servers whose clocks differ from its own. Every view is
+// clicked a second later, so a view that's counted without a click has lost it in the worker.
+import json
+import server/scenarios {
+  FakeResponse, PeerRequest, Peers, peer_address, run_command, set_peer, wait,
+}
+import ./feed
+import ./main
+import ./publisher { Update }
+import ./site { Received, editor, page_at, start_worker }
+
+// The server "views" has every view, and "clicks" has every click. Each skew is how many seconds
+// that server's clock is ahead.
+shared type EagerReaders { view_skew: Int = 0, click_skew: Int = 0, received: List<Received> = [] }
+
+data EventPage is json.Json { events: List<feed.Event>, until: Int }
+
+// Each headline on the page gets one view a second.
+fn EagerReaders.events(self, request: PeerRequest) -> FakeResponse {
+  from = request.query.get("from")?.to_int() else panic("the worker says where to start")
+  has_views = request.peer == "views"
+  (skew, delay) = if has_views { (@view_skew, 0) } else { (@click_skew, 1) }
+  until = request.at.ms() / 1000 + skew
+  var events = List<feed.Event>()
+  for stamp in from.ceil_div(1000)..until {
+    second = stamp - skew - delay
+    page = page_at(@received, "storm", Moment.from_seconds(second)) else continue
+    for share in page.shares {
+      (story, view, at) = ("storm", "{second}-{share.headline}", stamp * 1000)
+      events.push(
+        if has_views {
+          :view(feed.View { story, view, at, headline: share.headline, position: 1 })
+        } else {
+          :click(feed.Click { story, view, at })
+        }
+      )
+    }
+  }
+
+  FakeResponse { body: json.encode(EventPage { events, until: until * 1000 }) }
+}
+
+EagerReaders is Peers {
+  fn respond(edit self, request: PeerRequest) -> FakeResponse {
+    if request.peer != "publisher" { return @events(request) }
+    update = json.try_decode<Update>(request.body) else panic("the update is malformed")
+    @received.push(Received { at: request.at, update })
+    FakeResponse {}
+  }
+}
+
+with scenarios
+with Peers = EagerReaders {}
+
+fn with_site(scene: fn()) {
+  for name in ["publisher", "views", "clicks"] { _ = peer_address(name) }
+  scenarios.run(main.main, autostart: false, scene)
+}
+
+// The story waits behind another, so its first headline has all its views until `free_slot`.
+fn queue_story() {
+  for id in ["earlier", "storm"] { editor("submit {id} A B") }
+}
+
+fn free_slot() { editor("override earlier 1") }
+
+// The waiting period is long enough for a click whose stamp is two minutes late.
+const options = "--max-trials 1 --wait 125s --duration 70s"
+
+fn expect_every_click() {
+  status = run_command("status storm").stdout
+  expect status.starts_with("storm: no clear difference")
+  counts = status.lines().filter(line => line.ends_with("clicked"))
+  expect counts.size == 2
+  for line in counts {
+    [_, _, clicks, _, views, _] = line.words().list() else panic("the line has a count")
+    expect clicks == views
+  }
+}
+
+test "the first headline doesn't lose to its equal when a server with a fast clock is slow" {
+  with_site(() => {
+    Peers.view_skew = 55
+    queue_story()
+    _ = start_worker(options)
+    set_peer("views", :down)
+    wait(1m)
+    free_slot()
+    wait(10s)
+    set_peer("views", :ok)
+    wait(200s)
+    expect_every_click()
+  })
+}
+
+test "a click that's stamped before the trial began still counts after a restart" {
+  with_site(() => {
+    Peers.click_skew = -30
+    editor("submit storm A B")
+    first = start_worker(options)
+    wait(2m)
+    first.signal(:kill)
+    _ = start_worker(options)
+    wait(2m)
+    expect_every_click()
+  })
+}
