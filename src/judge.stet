@@ -164,8 +164,9 @@ fn Judge.hear(edit self, server: Size, report: Report) {
 // Returns the time before which no trial needs events. The margin covers a trial that's just
 // starting. It's counted from the start of the last review, which may have been held up for longer.
 pub fn Judge.needed_from(self) -> Moment {
-  claim result <= @reviewed_at
-  claim every _, running in @trials { result <= running.start }
+  // A view's server may be a minute ahead, and its click's a minute behind.
+  claim result <= @reviewed_at - 2m
+  claim every _, running in @trials { result <= running.start - 2m }
 
   var earliest = @reviewed_at - feed.max_skew
   for _, running in @trials { earliest = min(earliest, running.start) }

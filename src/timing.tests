@@ -2,7 +2,7 @@
 // clicked a second later, so a view that's counted without a click has lost it in the worker.
 import json
 import server/scenarios {
-  FakeResponse, PeerRequest, Peers, peer_address, run_command, set_peer, wait,
+  FakeResponse, HostProcess, PeerRequest, Peers, peer_address, run_command, set_peer, wait,
 }
 import ./feed
 import ./main
@@ -102,6 +102,49 @@ test "a click that's stamped before the trial began still counts after a restart
     first.signal(:kill)
     _ = start_worker(options)
     wait(2m)
+    expect_every_click()
+  })
+}
+
+type Skew = Int where -60 <= it <= 60
+type Seconds = Int where 1 <= it <= 70
+type Trouble = restart | views_down | clicks_down
+
+fn cause(trouble: Trouble, time: Duration, worker: HostProcess) {
+  match trouble {
+    :restart => worker.signal(:kill)
+    :views_down => set_peer("views", :down)
+    :clicks_down => set_peer("clicks", :down)
+  }
+
+  wait(time)
+}
+
+fn mend(trouble: Trouble, edit worker: HostProcess) {
+  if trouble is :restart { worker = start_worker(options) }
+  for name in ["views", "clicks"] { set_peer(name, :ok) }
+}
+
+test "whatever the clocks say, no view is counted without its click" (
+  view_skew: Skew,
+  click_skew: Skew,
+  at_start: (Trouble, Seconds),
+  later: (Trouble, Seconds),
+) {
+  set_time_limit(120s)
+  with_site(() => {
+    (Peers.view_skew, Peers.click_skew) = (view_skew, click_skew)
+    queue_story()
+    var worker = start_worker(options)
+    wait(10s)
+    cause(at_start.0, 1s * at_start.1, worker)
+    free_slot()
+    wait(10s)
+    mend(at_start.0, edit worker)
+    wait(1m)
+    cause(later.0, 1s * later.1, worker)
+    mend(later.0, edit worker)
+    wait(210s)
     expect_every_click()
   })
 }
