@@ -43,8 +43,9 @@ SPEC.md is a brief, so these were decided without the owner.
   shares, and no sooner than the publisher's Retry-After, which a restart forgets. After a 429 the
   story keeps its place in line. After any other failure it goes to the back, and if it was an
   editor's decision, the story that has waited longest gets one turn.
-- Of two views with one id, the first to arrive counts. A click that's stamped before its view
-  counts, and one stamped at or after the end of the waiting period doesn't.
+- Of two views with one id, the first to arrive counts. A click that's stamped up to two minutes
+  before its view counts, and an earlier one may. One that's stamped at or after the end of the
+  waiting period doesn't.
 - A malformed event is skipped and logged. A server whose clock is over a minute ahead is treated as
   silent. One that was left out is waited for again as soon as it answers. The log numbers servers
   in the order of their `--server` options.

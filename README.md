@@ -44,7 +44,8 @@ for a refusal, 2 for a bad option and 3 for trouble with the files. `run` has th
 That has to be every event stamped from `from` up to, but not including, `until`, which is normally
 the present. To stay under 16 MB, give an earlier `until` and set `more`. A view's id is unique in
 its story. Events may be repeated, and a click may be on another server than its view. A restarted
-worker asks again from the start of its oldest running trial.
+worker asks again from two minutes before its oldest running trial began. A server's clock has to be
+within a minute of the worker's.
 
 **The publisher** takes `POST /shares`, with `PUBLISHER_TOKEN` as a bearer token if that's set:
 

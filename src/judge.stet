@@ -2,12 +2,16 @@
 // their verdicts in the journal, where the publisher's task finds them.
 import system
 import ./desk
-import ./feed { Event, Report }
+import ./feed { Click, Event, Report }
 import ./journal { Entry, Journal, Stories }
 import ./ledger { Ledger }
 import ./progress { Progress }
 import ./story { Story }
 import ./trial { Trial }
+
+// A click may be stamped this long before its view, if the view's server is ahead and its own is
+// behind. So a trial needs the clicks from this long before its start.
+const click_lead = feed.max_skew * 2
 
 pub data Policy { max_trials: Int, wait: Duration, duration: Duration, patience: Duration }
 
@@ -16,6 +20,8 @@ pub type Judge {
   log: Journal,
   servers: Progress,
   trials: Map<Text, Trial> = Map(),
+  // The recent clicks of each story whose trial is yet to run.
+  early_clicks: Map<Text, List<Click>> = Map(),
   // When the last review began. A trial that has started since then may not be in `trials`.
   reviewed_at: Moment = Moment.epoch(),
 }
@@ -71,6 +77,7 @@ pub fn Judge.review(edit self, reports: [(Size, Report)]) {
   @reviewed_at = Clock.now()
   @log.refresh()  // This comes first, since the reports may have events of a trial that just began.
   @track_running_trials()
+  @trim_early_clicks()
   for (server, report) in reports { @hear(server, report) }
 
   horizon = @servers.horizon(Clock.now())
@@ -126,9 +133,22 @@ fn Judge.track_running_trials(edit self) {
   @trials.retain((id, _) => @log.stories[id].stage is :running(_))
   for id, item in @log.stories {
     if item.stage is :running(start) and not @trials.has(id) {
-      @trials[id] = Trial.new(start, @policy.duration, @policy.wait)
+      var running = Trial.new(start, @policy.duration, @policy.wait)
+      for click in @early_clicks.swap_remove(id) else [] { running.add(:click(click)) }
+      @trials[id] = running
     }
   }
+}
+
+fn awaits_trial(stories: Stories, id: Str) -> Bool {
+  stories.get(id) is some(item) and item.stage is :queued | :starting
+}
+
+// A trial that isn't tracked yet starts after this review began.
+fn Judge.trim_early_clicks(edit self) {
+  @early_clicks.retain((id, _) => awaits_trial(@log.stories, id))
+  oldest = @reviewed_at - click_lead
+  for _, edit clicks in @early_clicks { clicks.retain(click => Moment.from_ms(click.at) >= oldest) }
 }
 
 fn Judge.hear(edit self, server: Size, report: Report) {
@@ -147,7 +167,11 @@ fn Judge.hear(edit self, server: Size, report: Report) {
   match report {
     :advanced(events, until) => {
       for event in events {
-        if edit @trials.get(event.story()) is some(running) { running.add(event) }
+        if edit @trials.get(event.story()) is some(running) {
+          running.add(event)
+        } else if event is :click(click) and awaits_trial(@log.stories, click.story) {
+          @early_clicks.get_or_insert(click.story, []).push(click)
+        }
       }
 
       @servers.advance(server, until)
@@ -161,14 +185,14 @@ fn Judge.hear(edit self, server: Size, report: Report) {
   }
 }
 
-// Returns the time before which no trial needs events. The margin covers a trial that's just
-// starting. It's counted from the start of the last review, which may have been held up for longer.
+// Returns the time before which no trial needs events. That includes a trial that has started since
+// the last review began, however long the review was held up.
 pub fn Judge.needed_from(self) -> Moment {
   // A view's server may be a minute ahead, and its click's a minute behind.
   claim result <= @reviewed_at - 2m
   claim every _, running in @trials { result <= running.start - 2m }
 
-  var earliest = @reviewed_at - feed.max_skew
+  var earliest = @reviewed_at
   for _, running in @trials { earliest = min(earliest, running.start) }
-  earliest
+  earliest - click_lead
 }
