@@ -148,3 +148,19 @@ test "whatever the clocks say, no view is counted without its click" (
     expect_every_click()
   })
 }
+
+test "a worker that was suspended doesn't leave a server out for one failed request" {
+  with_site(() => {
+    editor("submit storm A B")
+    worker = start_worker(options)
+    wait(10s)
+    worker.signal(:stop)
+    wait(6m)
+    set_peer("clicks", :down)
+    worker.signal(:cont)
+    wait(2s)
+    set_peer("clicks", :ok)
+    wait(10s)
+    expect_every_click()
+  })
+}
