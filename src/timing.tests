@@ -108,24 +108,32 @@ test "a click that's stamped before the trial began still counts after a restart
 
 type Skew = Int where -60 <= it <= 60
 type Seconds = Int where 1 <= it <= 70
-type Trouble = restart | views_down | clicks_down
+type Trouble = restart | suspension | views_down | clicks_down
 
 fn cause(trouble: Trouble, time: Duration, worker: HostProcess) {
   match trouble {
     :restart => worker.signal(:kill)
+    :suspension => worker.signal(:stop)
     :views_down => set_peer("views", :down)
     :clicks_down => set_peer("clicks", :down)
   }
 
-  wait(time)
+  // No server is down for long enough to be left out, but the worker may be stopped for longer.
+  wait(if trouble is :restart | :suspension { time * 10 } else { time })
 }
 
 fn mend(trouble: Trouble, edit worker: HostProcess) {
   if trouble is :restart { worker = start_worker(options) }
-  for name in ["views", "clicks"] { set_peer(name, :ok) }
+  if trouble is :suspension { worker.signal(:cont) }
+
+  // The first requests for clicks fail, while the views are coming in.
+  set_peer("views", :ok)
+  set_peer("clicks", :down)
+  wait(2s)
+  set_peer("clicks", :ok)
 }
 
-test "whatever the clocks say, no view is counted without its click" (
+test "whatever the clocks say and whatever is held up, no view is counted without its click" (
   view_skew: Skew,
   click_skew: Skew,
   at_start: (Trouble, Seconds),
