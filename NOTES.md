@@ -47,8 +47,8 @@ SPEC.md is a brief, so these were decided without the owner.
   before its view counts, and an earlier one may. One that's stamped at or after the end of the
   waiting period doesn't.
 - A malformed event is skipped and logged. A server whose clock is over a minute ahead is treated as
-  silent. One that was left out is waited for again as soon as it answers. The log numbers servers
-  in the order of their `--server` options.
+  silent. One failed request uses at most 11 s of `--patience`. A server that was left out is waited
+  for again as soon as it answers. The log numbers servers in the order of their `--server` options.
 - A restart applies its options to the running trials too, but a lower `--max-trials` stops none.
 - A damaged journal stops every command until someone mends it. Only a last line that a crash cut
   short is dropped, and not one that just lacks its newline. Every command, even `status`, needs

@@ -65,7 +65,8 @@ pub fn Feed.poll(edit self, needed_from: Moment) -> Report {
     return :advanced(page.events, @reached)
   }
 
-  :stalled(Clock.monotonic() - began)
+  // A server can't take longer than this. Any more time passed while the worker was held up.
+  :stalled(min(Clock.monotonic() - began, poll_interval + request_timeout))
 }
 
 // Logs only the first of a run of failures.
