@@ -1,5 +1,8 @@
-fn reports(bodies: [Text]) -> List<Report> {
-  var http = web.FakeHttp { replies: bodies.map(body => web.reply(200, body)) }
+fn reports(bodies: [Text]) -> List<Report> { reports_of_bytes(bodies.map(body => copy body.bytes)) }
+
+fn reports_of_bytes(bodies: [List<u8>]) -> List<Report> {
+  replies = bodies.map(body => web.SendResult.response(web.Response { status: 200, body }))
+  var http = web.FakeHttp { replies }
   var feed = Feed.new(1, web.Client { site: web.site("https://server.example") })
   with Http = edit http { bodies.map(_ => feed.poll(Moment.epoch())) }
 }
@@ -11,9 +14,16 @@ test "a malformed event is skipped, and the rest of its page is kept" {
     `{"type":"click","story":"s","view":"","at":1}`,
     `{"type":"click","story":"s","view":"v","at":9000000000000000000}`,
     `{"type":"view","story":"s","view":"v","at":1}`,
+    `{"type":"click","story":"s","view":"v","at":NaN}`,
   )
   good = `{"type":"click","story":"s","view":"v","at":5,"browser":"any"}`
   expect reports(["\{\"events\":[{bad},{good}],\"until\":9\}"])
+    == [:advanced([:click(Click { story: "s", view: "v", at: 5 })], Moment.from_ms(9))]
+}
+
+test "a Latin-1 byte in one event doesn't block its page" {
+  start = `{"until":9,"events":[{"type":"click","story":"s","view":"v","at":5,"city":"Z`
+  expect reports_of_bytes([concat([start, [0xfc], `rich"}]}`])])
     == [:advanced([:click(Click { story: "s", view: "v", at: 5 })], Moment.from_ms(9))]
 }
 
