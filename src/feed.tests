@@ -27,6 +27,40 @@ test "a Latin-1 byte in one event doesn't block its page" {
     == [:advanced([:click(Click { story: "s", view: "v", at: 5 })], Moment.from_ms(9))]
 }
 
+// A letter, a byte beyond ASCII, or half of an emoji.
+type Piece = letter | high(HighByte) | half_pair
+type HighByte = u8 where it >= 0x80
+
+fn Piece.written(self) -> List<u8> {
+  match self {
+    :letter => ['x']
+    :high(byte) => [byte]
+    :half_pair => copy `\ud83d`.bytes
+  }
+}
+
+test "whatever an event's texts hold, its page is read, and no view gets another id" (
+  id: List<Piece>,
+  note: List<Piece>,
+) {
+  written_id = concat(["v", id.flat_map(piece => piece.written())])
+  page = concat([
+    `{"until":9,"events":[{"type":"click","story":"s","at":5,"view":"`,
+    written_id,
+    `","note":"`,
+    note.flat_map(piece => piece.written()),
+    `"},{"type":"click","story":"s","at":5,"view":"next"}]}`,
+  ])
+
+  var ids: List<Text> = ["next"]
+  if written_id.utf8() is some(text) and not id.has(:half_pair) and not text.contains("\u{fffd}") {
+    ids.insert(0, text)
+  }
+
+  clicks = ids.map(view => Event.click(Click { story: "s", view, at: 5 }))
+  expect reports_of_bytes([page]) == [:advanced(clicks, Moment.from_ms(9))]
+}
+
 test "a page that's damaged, stands still, goes back or is from the future is no progress" {
   bad = each(
     `{"events":[`,
