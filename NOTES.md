@@ -46,9 +46,12 @@ SPEC.md is a brief, so these were decided without the owner.
 - Of two views with one id, the first to arrive counts. A click that's stamped up to two minutes
   before its view counts, and an earlier one may. One that's stamped at or after the end of the
   waiting period doesn't.
-- A malformed event is skipped and logged. A server whose clock is over a minute ahead is treated as
-  silent. One failed request uses at most 11 s of `--patience`. A server that was left out is waited
-  for again as soon as it answers. The log numbers servers in the order of their `--server` options.
+- A malformed event is skipped and logged, and so is one whose view id isn't valid text or has
+  U+FFFD. A stray byte or a NaN in a field that we don't read does no harm.
+- A server is treated as silent if its clock is over a minute ahead, or its page isn't JSON in some
+  other way. One failed request uses at most 11 s of `--patience`. A server that was left out is
+  waited for again as soon as it answers. The log numbers servers in the order of their `--server`
+  options.
 - A restart applies its options to the running trials too, but a lower `--max-trials` stops none.
 - A damaged journal stops every command until someone mends it. Only a last line that a crash cut
   short is dropped, and not one that just lacks its newline. Every command, even `status`, needs

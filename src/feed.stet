@@ -13,7 +13,9 @@ pub const max_skew = 1m
 
 // Milliseconds since 1970, up to the end of the year 9999.
 pub type Millis = Int where 0 <= it < 253_402_300_800_000
-pub type ViewId = Text where not it.is_empty()
+
+// Whatever isn't valid text is read as U+FFFD, so ids that have it may really be different.
+pub type ViewId = Text where not it.is_empty() and not it.contains("\u{fffd}")
 
 pub type Event = view(View) | click(Click)
 pub data View { story: Text, view: ViewId, at: Millis, headline: Int, position: Int }
@@ -35,7 +37,12 @@ data Page { events: List<Event>, malformed: Size, until: Moment, has_more: Bool 
 // What one request brought: every event before a time, or else nothing for a while.
 pub type Report = advanced(List<Event>, until: Moment) | stalled(Duration)
 
-fn read_page(raw: RawPage, now: Moment) -> Page {
+// A stray byte or a NaN in one event mustn't spoil the page, which would only be sent again.
+fn read_page(body: [u8], now: Moment) -> Page {
+  raw = json.decode<RawPage>(body) catch _ {
+    json.decode<RawPage>(json.make_strict(body.utf8_lossy(), :null))
+  }
+
   until = Moment.from_ms(raw.until)
   if until > now + max_skew { fail error.other("its clock is too far ahead") }
   events = raw.events.filter_map(event => event.decode<Event>() catch _ { none })
@@ -71,7 +78,8 @@ pub fn Feed.poll(edit self, needed_from: Moment) -> Report {
 
 // Logs only the first of a run of failures.
 fn Feed.fetch(edit self, from: Moment) -> Page? {
-  page = read_page(@api.get_json<RawPage>("/events?from={from.ms()}"), Clock.now()) catch e {
+  request = web.Request { headers: [("accept", "application/json")], decompress: true }
+  page = read_page(@api.request("/events?from={from.ms()}", request).body, Clock.now()) catch e {
     if not @is_failing and not tasks.is_canceled() {
       Log.line("server {@number}: can't read events: {e}")
     }
