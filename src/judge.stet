@@ -130,14 +130,29 @@ fn Judge.track_running_trials(edit self) {
     }
   }
 
+  // A new trial takes the clicks that were kept for it.
+  claim every id, running in @trials {
+    if not (old @trials).has(id) and (old @early_clicks).get(id) is some(clicks) {
+      every click in clicks { running.has_taken(:click(click)) }
+    }
+  }
+
   @trials.retain((id, _) => @log.stories[id].stage is :running(_))
   for id, item in @log.stories {
     if item.stage is :running(start) and not @trials.has(id) {
-      var running = Trial.new(start, @policy.duration, @policy.wait)
-      for click in @early_clicks.swap_remove(id) else [] { running.add(:click(click)) }
-      @trials[id] = running
+      @trials[id] = begin_trial(start, @policy, @early_clicks.get(id) else [])
     }
   }
+}
+
+fn begin_trial(start: Moment, policy: Policy, early_clicks: [Click]) -> Trial {
+  claim result.start == start and result.end == start + policy.duration
+  claim result.evidence.wait == policy.wait and result.evidence.horizon == Moment.epoch()
+  claim every click in early_clicks { result.has_taken(:click(click)) }
+
+  var running = Trial.new(start, policy.duration, policy.wait)
+  for click in early_clicks { running.add(:click(click)) }
+  running
 }
 
 fn awaits_trial(stories: Stories, id: Str) -> Bool {
@@ -160,6 +175,15 @@ fn Judge.hear(edit self, server: Size, report: Report) {
   claim if report is :advanced(events, _) {
     every event in events {
       if @trials.get(event.story()) is some(running) { running.has_taken(event) }
+    }
+  }
+
+  // Nor is a click of a story whose trial is yet to run.
+  claim if report is :advanced(events, _) {
+    every event in events {
+      if event is :click(click) and awaits_trial(@log.stories, click.story) {
+        @trials.has(click.story) or @early_clicks.get(click.story)?.has(click) == true
+      }
     }
   }
 

@@ -3,7 +3,7 @@
 import ./compare
 import ./feed { Event }
 import ./journal { Count }
-import ./ledger { Ledger, Placement, View }
+import ./ledger { Ledger, Placement, View, Visit }
 import ./story { Change, Story }
 
 // The trial takes the views from `start` up to `end`.
@@ -42,6 +42,24 @@ pub fn Trial.add(edit self, event: Event) {
   claim @has_taken(event)
   claim every other: Event {
     if (old self).has_taken(other) { @has_taken(other) }
+  }
+
+  // A view is credited to its own headline and position, and only a click brings a click.
+  claim every id: Text {
+    (was, now) = ((old @evidence).visit(id), @evidence.visit(id))
+    now == was or match event {
+      :view(view) => id == view.view
+        and was.view is none
+        and now == Visit {
+          ..was,
+          view: View {
+            at: Moment.from_ms(view.at),
+            placement: Placement { headline: view.headline, position: view.position },
+          },
+        }
+      :click(click) => id == click.view
+        and now == Visit { ..was, clicked_at: Moment.from_ms(click.at) }
+    }
   }
 
   claim @evidence.horizon == old @evidence.horizon
