@@ -9,10 +9,33 @@ SPEC.md is a brief, so these were decided without the owner.
 2. **What is "clear"?** A trial of equally good headlines should retire one in no more than about 1
    trial in 20, however often it's checked.
 3. **What if a server goes silent?** Counting waits for it, since it may hold clicks, but only for a
-   while. If every server is silent, nothing is counted, and no trial ends by itself until one
-   answers.
+   while. After that a trial is decided without its views and clicks, and only the log says so. If
+   every server is silent, nothing is counted, and no trial ends by itself until one answers. The
+   alternative is to wait for good, or to mark such results in `status`.
 4. **What if editors withdraw every headline of a story?** The withdrawal is obeyed, and the
    publisher is sent an empty list of shares.
+5. **Should an editor be able to cancel a story that the publisher always rejects?** Today it keeps
+   its slot even after every headline is withdrawn, since its split may be on the page. So with the
+   default limit, four mistyped ids that get a 404 stop all trials. A `cancel` command would mend
+   that, at the risk of one split too many on the page.
+6. **Can the journal be trusted to be whole?** A withdrawal is lost without warning, and its
+   headline sent again, if the worker is started on an older copy of the journal, or if its last
+   lines are cut off or zeroed, which looks like a crash. The same can follow from three faults in a
+   row: a writer is killed before its sync, the next sync fails, and the power is cut. The
+   alternatives are a second record of the withdrawals, or copying the whole journal for each.
+7. **Should Retry-After outlast a restart?** It doesn't, so each restart may send one request too
+   early. Saving it would let one answer hold back every withdrawal for up to a day.
+8. **May the publisher act on a request that timed out, or whose worker was killed?** If so, a
+   withdrawn headline can reach the page after `withdraw` succeeds, until the next version replaces
+   it. The alternative is for `withdraw` to wait for that version, which needs a running worker.
+9. **What if a server answers, but stays far behind?** It's waited for however late it is, with
+   nothing in the log, so a clock that's an hour slow delays every verdict by an hour. The
+   alternative is to leave it out, and lose its clicks.
+10. **How exact are the servers' clocks?** Their stamps are believed. So a clock that's ahead can
+    put up to a minute of views from before the split, all of one headline, into the trial. The
+    alternative is to ignore each trial's first minute.
+11. **Are headlines that only look alike the same?** No. An é that's written in two ways makes two
+    headlines, and withdrawing one leaves the other. A headline of invisible characters isn't blank.
 
 ## Rules that must always hold
 1. A view counts once and earns at most one click, in whichever order they arrive.
@@ -27,7 +50,7 @@ SPEC.md is a brief, so these were decided without the owner.
 - A queued story shows its first headline that wasn't withdrawn. Stories get slots in the order that
   they were submitted.
 - A trial's views count from when the publisher accepts its split. Its slot is freed when the
-  publisher accepts its ending, so a story that the publisher keeps rejecting keeps its slot.
+  publisher accepts its ending.
 - With no clear difference, the first headline that's still in the trial stays.
 - If withdrawals leave one contender, or remove the headline that a trial ended with, that's an
   editor's override. The first remaining contender stays, or else the first retired headline.
@@ -37,12 +60,10 @@ SPEC.md is a brief, so these were decided without the owner.
 - A withdrawal reaches the page with the worker's next request, so not while the worker is stopped.
   If `withdraw` can't tell within 30 s that the worker's request has ended, it exits with 3, and the
   withdrawal still stands.
-- The publisher may still act on a request that timed out, or whose worker was killed, after a
-  withdrawal has returned. The next version replaces it.
 - Withdrawals and overrides are published first. A request that fails is sent again with the newest
-  shares, and no sooner than the publisher's Retry-After, which a restart forgets. After a 429 the
-  story keeps its place in line. After any other failure it goes to the back, and if it was an
-  editor's decision, the story that has waited longest gets one turn.
+  shares, and no sooner than the publisher's Retry-After. After a 429 the story keeps its place in
+  line. After any other failure it goes to the back, and if it was an editor's decision, the story
+  that has waited longest gets one turn.
 - Of two views with one id, the first to arrive counts. A click that's stamped up to two minutes
   before its view counts, and an earlier one may. One that's stamped at or after the end of the
   waiting period doesn't.

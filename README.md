@@ -18,7 +18,7 @@ it's sent, and this trial takes about half a minute there.
 | Command | What it does |
 |-|-|
 | `submit STORY HEADLINE...` | Queues a trial. Headlines are numbered from 1 |
-| `withdraw STORY NUMBER` | Takes a headline out for good. Once this returns, it's never sent again |
+| `withdraw STORY NUMBER` | Takes a headline out. Once this succeeds, it's never sent again |
 | `override STORY NUMBER` | Ends the trial with that headline, or replaces its result |
 | `status [STORY]` | Shows every story, or one with the counts as of its last verdict |
 | `run` | Runs the worker. Stop it with any signal, and the next run carries on |
@@ -44,26 +44,28 @@ for a refusal, 2 for a bad option and 3 for trouble with the files. `run` has th
 That has to be every event stamped from `from` up to, but not including, `until`, which is normally
 the present. To stay under 16 MB, give an earlier `until` and set `more`. A view's id is unique in
 its story. Events may be repeated, and a click may be on another server than its view. A restarted
-worker asks again from two minutes before its oldest running trial began. A server's clock has to be
-within a minute of the worker's.
+worker asks again from two minutes before its oldest running trial began. A server's clock has to
+be within a minute of the worker's.
 
 **The publisher** takes `POST /shares`, with `PUBLISHER_TOKEN` as a bearer token if that's set:
 
     {"story": "storm", "version": 3, "shares": [{"headline": 2, "text": "No school today", "share": 1}]}
 
-It has to keep each story's highest version, and answer 2xx even to an older or repeated one. If it's
-called too often, it has to answer 429, which is taken to be about every story.
+It has to keep each story's highest version, and answer 2xx even to an older or repeated one. If
+it's called too often, it has to answer 429, which is taken to be about every story.
 
 ## What's proved
 The numbers are those of the rules in NOTES.md. Each proof is about one run of the program.
 
 1. **Counting.** A view's id adds one view and at most one click to the counts. The first view and
    the earliest click for an id are kept, in whichever order they arrive. A running trial takes each
-   reported event from its time. Asking the servers for the right events, and reading their answers,
-   is only tested.
+   reported event from its time, and credits a view to its own headline and position. Asking the
+   servers for the right events, reading their answers, and how long a click is kept before its
+   trial begins, are only tested.
 2. **Waiting.** A view is counted only once its waiting period is over, by the clock and on every
    server that's still waited for. By the time of a verdict, every such view has been counted. The
-   servers are never all left out. When one is left out is only tested.
+   servers are never all left out. When one is left out, and that the period is the one that
+   `--wait` gave, are only tested.
 3. **Withdrawals.** Any of a story's headlines can be withdrawn, and no later entry in the journal
    undoes that. `withdraw` succeeds only after it has synced its entry and then taken the sending
    lock. The worker takes that lock before it reads the journal, and the update that it then sends
@@ -79,8 +81,8 @@ The numbers are those of the rules in NOTES.md. Each proof is about one run of t
 6. **Publishing.** The worker sleeps for at least the pace before its first request, and between the
    end of each and the next. A story's version goes up whenever its headlines change, and it needs
    publishing until that version is confirmed. Only a version that the publisher accepted is
-   confirmed. That `--pace` is the time that really passes, that the shares are equal, and that
-   every story gets its turn, is only tested.
+   confirmed. That `--pace` is the time that really passes, that Retry-After is obeyed, that the
+   shares are equal, and that every story gets its turn, withdrawals first, is only tested.
 7. **Endings.** An ended trial stays ended, and the worker never changes its result or an editor's
    override. A retired headline stays out of the split, and a winner is the only contender left.
    A trial that's settled past its last view's waiting period always has a verdict, and "no clear
@@ -90,7 +92,9 @@ The numbers are those of the rules in NOTES.md. Each proof is about one run of t
 Recovery is only tested. Simulations kill the worker and the commands, cut the power, and fail the
 disk and the network, mostly with one fault at a time. They check that the counts come out exact,
 that a withdrawal which succeeded is obeyed from then on and isn't lost, that the pace and the limit
-are kept, and that the page ends up with the newest shares.
+are kept, and that the page ends up with the newest shares. Other tests give the servers wrong
+clocks and the publisher a rate limit, and suspend the worker. NOTES.md's open questions have the
+cases where a rule can still be broken.
 
 The journal is checked at run time. Each entry has to be one that its story accepts, both when it's
 written and when it's read.
