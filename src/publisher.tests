@@ -113,7 +113,7 @@ test "whatever the publisher's limit, each story gets its turn, and editors' dec
     for id, plan in plans {
       editor("submit {id} A B")
       if plan.is_edited { editor("withdraw {id} 1") }
-      if plan.is_rejected { Peers.rejected.add("{id}") }
+      if plan.is_rejected { Peers.rejected["{id}"] = 400 }
     }
 
     // This is time for two turns each, since a rejected decision may take every second turn.

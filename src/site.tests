@@ -31,7 +31,8 @@ pub shared type Site {
   pub max_splits: Int = 4,
   pub rate_limit: Duration = 0s,  // After it takes a request, it answers 429 for this long.
   pub busy_until: Moment = Moment.epoch(),
-  pub rejected: Set<Text> = Set(),  // The stories that get a 400, which uses up the rate too.
+  // The stories that it rejects, each with the status that it gets. That uses up the rate too.
+  pub rejected: Map<Text, Int> = Map(),
 }
 
 // Returns the update that was in force for a story at that time.
@@ -54,7 +55,7 @@ fn Site.publish(edit self, request: PeerRequest) -> FakeResponse {
 
   if request.at < @busy_until { return FakeResponse { status: 429 } }
   @busy_until = request.at + @rate_limit
-  if @rejected.has(update.story) { return FakeResponse { status: 400 } }
+  if @rejected.get(update.story) is some(status) { return FakeResponse { status } }
   @received.push(Received { at: request.at, update })
   ids = Set.of(@received.map(one => one.update.story))
   splits =

@@ -84,6 +84,21 @@ test "a restart with a lower limit stops no trial, and admits no story until the
   })
 }
 
+test "four mistyped ids don't keep a good story from running" {
+  with_site(() => {
+    for id in ["strom", "stomr", "sotrm", "tsorm"] {
+      Peers.rejected[id] = 404
+      editor("submit {id} poor good")
+    }
+
+    editor("submit storm poor good")
+    _ = start_worker(quick)
+    wait(90s)
+    expect stage("storm") == "headline 2 won"
+    expect stage("strom") == "queued (not published yet)"
+  })
+}
+
 // A minute has 30 seconds in each position, with 6 views a second of each headline.
 const even_result = """
   storm: no clear difference, headline 1 stays
