@@ -32,3 +32,46 @@ test "a waiting story's clicks are kept only while its trial could need them" {
   judge.review([])
   expect judge.early_clicks.all((_, kept) => kept.is_empty())
 }
+
+type Id = a | b | c | d
+type Step = accept(Id) | withdraw(Id) | finish_oldest_trial
+type Limit = Int where 1 <= it <= 2
+
+fn accept(id: Str) {
+  var log = Journal.new("trials")
+  _ = log.record(stories => {
+    now = Clock.now()
+    Entry { at: now, story: id, action: :change(:confirm(stories[id].version, now)) }
+  })
+}
+
+test "a free slot goes to the first story submitted that the publisher has accepted" (
+  steps: List<Step>,
+  max_trials: Limit,
+) {
+  var queued = Id.all.map(id => copy id.name), accepted = Set<Text>(), admitted = List<Text>()
+  for id in queued { desk.submit("trials", id, ["A", "B", "C"]) }
+  var judge = Judge.new("trials", Policy { ..policy, max_trials }, 1)
+  for step in steps {
+    match step {
+      :accept(id) => {
+        accept(id.name)
+        accepted.add(id.name)
+      }
+      // This makes a newer version, and it's enough that an older one was accepted.
+      :withdraw(id) => desk.withdraw("trials", id.name, 1)
+      :finish_oldest_trial => if not admitted.is_empty() {
+        id = admitted.remove(0)
+        desk.override("trials", id, 2)
+        accept(id)
+      }
+    }
+
+    while admitted.size < max_trials and queued.find_where(id => accepted.has(id)) is some(index) {
+      admitted.push(queued.remove(index))
+    }
+
+    judge.review([])
+    expect judge.log.stories.all((id, item) => item.holds_slot == admitted.has(id))
+  }
+}

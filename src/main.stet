@@ -43,6 +43,13 @@ fn run(folder: Path, command: Command) {
     }
   }
 
+  // A story that the publisher has never accepted is never given a slot.
+  claim before journal.Journal.append(recorded, _, entry) {
+    if entry.is_admission() {
+      recorded.stories.get(entry.story) is some(item) and item.confirmed_version > 0
+    }
+  }
+
   // The worker never records an editor's decision, so it can't replace one.
   claim before journal.Journal.append(_, _, entry) {
     if command is :run(_) { entry.action is not :change(:override(_) | :withdraw(_)) }

@@ -62,6 +62,8 @@ pub fn Outcome.headline(self) -> Int? {
 
 // Two headlines can't have the same text, or withdrawing one would leave its words on the page.
 pub fn Story.new(headlines: [Text]) -> Story {
+  claim if succeeds { result.confirmed_version == 0 }
+
   texts: List<Text> = headlines.map(text => copy unicode.trim(text))
   if texts.size < 2 { fail Refusal.too_few_headlines }
   if texts.any(text => text.is_empty()) { fail Refusal.blank_headline }
@@ -159,6 +161,16 @@ pub fn Story.after(self, change: Change) -> Story fails Refusal {
 
   // Only admission takes a slot.
   claim if succeeds and result.holds_slot { @holds_slot or change is :admit }
+
+  // A version counts as accepted only once it's confirmed, and from then on.
+  claim if succeeds {
+    result.confirmed_version
+      == if change is :confirm(version, _) {
+        max(version, @confirmed_version)
+      } else {
+        @confirmed_version
+      }
+  }
 
   // A slot is freed exactly when the publisher has accepted the trial's ending.
   claim if succeeds and @holds_slot {
