@@ -45,10 +45,12 @@ SPEC.md is a brief, so these were decided without the owner.
 5. No more trials run at once than the limit allows.
 6. The publisher is never called faster than its limit, and ends up with the newest shares.
 7. Each trial ends with a winner, an editor's override or no clear difference.
+8. A story that the publisher has never accepted is never given a slot.
 
 ## Other rules
-- A queued story shows its first headline that wasn't withdrawn. Stories get slots in the order that
-  they were submitted.
+- A queued story shows its first headline that wasn't withdrawn. It gets a slot only once the
+  publisher has accepted some version of its shares, and of those stories, the one submitted first
+  goes first. One that's passed over keeps its place. A slot that an older journal gave stands.
 - A trial's views count from when the publisher accepts its split. Its slot is freed when the
   publisher accepts its ending.
 - With no clear difference, the first headline that's still in the trial stays.

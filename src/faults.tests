@@ -75,8 +75,8 @@ test "whatever fails, a withdrawal that succeeded while no worker ran outlasts a
     succeeded = simulate(() => [1, 2].any(_ => run_command("withdraw storm 1").exit_code == 0))
     since = checkpoint()
     cut_power_and_restart()
-    wait(3s)
-    if succeeded { expect headlines_sent(since) == ["poor", "fair"] }
+    wait(5s)
+    if succeeded { expect headlines_sent(since) == ["poor", "poor", "fair"] }
   })
 }
 

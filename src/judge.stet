@@ -30,16 +30,18 @@ pub fn Judge.new(folder: Path, policy: Policy, server_count: Size) -> Judge {
   Judge { policy, log: Journal.new(folder), servers: Progress.new(server_count, policy.patience) }
 }
 
-// Returns the story that has been queued longest, if there's a slot for it.
+// Returns the first story submitted that's ready for a slot, if there's one free.
 fn next_to_admit(stories: Stories, max_trials: Int) -> Text? {
   claim (result is not none)
     == (stories.count((_, item) => item.holds_slot) < max_trials
-      and stories.any((_, item) => item.stage is :queued))
-  claim if result is some(id) { stories.get(id) is some(item) and item.stage is :queued }
+      and stories.any((_, item) => item.stage is :queued and item.confirmed_version > 0))
+  claim if result is some(id) {
+    stories.get(id) is some(item) and item.stage is :queued and item.confirmed_version > 0
+  }
 
   if stories.count((_, item) => item.holds_slot) >= max_trials { return none }
   for id, item in stories {
-    if item.stage is :queued { return copy id }
+    if item.is_ready_for_slot() { return copy id }
   }
 
   none

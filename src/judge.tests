@@ -5,14 +5,23 @@ with Fs, Disk, FileInfo, FileControl = FakeDisk.new()
 
 const policy = Policy { max_trials: 1, wait: 10s, duration: 10m, patience: 5m }
 
+// Records that the publisher has accepted the story's newest shares.
+fn accept(id: Str, at: Moment = Moment.epoch()) {
+  var log = Journal.new("trials")
+  _ = log.record(stories => {
+    Entry { at, story: id, action: :change(:confirm(stories[id].version, at)) }
+  })
+}
+
 test "a trial that starts while the judge is held up keeps its first events" {
   desk.submit("trials", "storm", ["A", "B"])
-  var judge = Judge.new("trials", policy, 1), log = Journal.new("trials")
+  accept("storm")
+  var judge = Judge.new("trials", policy, 1)
   judge.review([])
 
   // The publisher's task starts the trial, and the judge then waits, as it may for the journal.
   start = Clock.now()
-  _ = log.record(_ => Entry { at: start, story: "storm", action: :change(:confirm(2, start)) })
+  accept("storm", start)
   _ = tasks.sleep(2m)
   expect judge.needed_from() <= start - 2m
   judge.review([])
@@ -36,14 +45,6 @@ test "a waiting story's clicks are kept only while its trial could need them" {
 type Id = a | b | c | d
 type Step = accept(Id) | withdraw(Id) | finish_oldest_trial
 type Limit = Int where 1 <= it <= 2
-
-fn accept(id: Str) {
-  var log = Journal.new("trials")
-  _ = log.record(stories => {
-    now = Clock.now()
-    Entry { at: now, story: id, action: :change(:confirm(stories[id].version, now)) }
-  })
-}
 
 test "a free slot goes to the first story submitted that the publisher has accepted" (
   steps: List<Step>,

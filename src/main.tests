@@ -122,3 +122,12 @@ test "whatever fails, a command happens completely or not at all" {
   command = each(Edit.all).arguments
   with_story(() => check_all_or_nothing(command, reads: ["status"], ignored_files: [journal_path]))
 }
+
+test "an older journal opens, though a story got its slot before anything was accepted" {
+  with_story(() => {
+    add_to_journal(
+      `{"at":"2027-01-08T09:00:01Z","story":"storm","action":{"change":"admit"}}` + "\n"
+    )
+    expect run_command("status").stdout.starts_with("storm: starting (not published yet)\n")
+  })
+}

@@ -117,15 +117,23 @@ test "whatever the publisher's limit, each story gets its turn, and editors' dec
     }
 
     // This is time for two turns each, since a rejected decision may take every second turn.
+    round = (2s + 1s * limit) * 2 * plans.size
     _ = start_worker()
-    wait((2s + 1s * limit) * 2 * plans.size)
+    wait(round)
+    for id, plan in plans {
+      expect plan.is_rejected == (Peers.on_page("{id}") == "nothing yet")
+    }
+
+    // A story that has been accepted needs another turn for its split.
+    wait(round)
     for id, plan in plans {
       if plan.is_rejected { continue }
       expect Peers.on_page("{id}") == if plan.is_edited { "B" } else { "A B" }
     }
 
+    // Only the shares of an edited story begin with B.
     if not plans.any(plan => plan.is_edited and plan.is_rejected) {
-      expect Peers.received.map(one => one.update.shares.size).is_sorted()
+      expect Peers.received.map(one => one.update.shares[0].text).reversed().is_sorted()
     }
   })
 }

@@ -143,6 +143,9 @@ pub fn Story.shown(self) -> List<Int> {
   }
 }
 
+// A story that the publisher has never accepted may not be on the site, and could never start.
+pub fn Story.is_ready_for_slot(self) -> Bool { @stage is :queued and @confirmed_version > 0 }
+
 pub fn Story.needs_publishing(self) -> Bool { @confirmed_version < @version }
 
 // Returns true if the page may still show something that an editor has ruled out.
@@ -262,6 +265,7 @@ fn Story.after_override(self, number: Int) -> Story {
   Story { ..self, stage: :ended(:overridden(number)) }
 }
 
+// This doesn't ask whether the story is ready, since older journals admit ones that weren't.
 fn Story.after_admission(self) -> Story {
   if @stage is not :queued { fail Refusal.out_of_turn }
   Story { ..self, stage: :starting, holds_slot: true }

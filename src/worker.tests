@@ -37,7 +37,7 @@ test "losers are retired one by one, until there's a winner" {
     _ = start_worker("--wait 10s")
     wait(3m)
     expect stage("storm") == "headline 3 won"
-    expect history("storm") == ["poor fair good", "fair good", "good"]
+    expect history("storm") == ["poor", "poor fair good", "fair good", "good"]
   })
 }
 
@@ -188,7 +188,7 @@ test "the best headline is withdrawn, and the trial goes on without it" {
     expect stage("storm") == "headline 3 won"
     editor("withdraw storm 3")
     wait(5s)
-    expect history("storm") == ["good poor fair", "poor fair", "fair", "poor"]
+    expect history("storm") == ["good", "good poor fair", "poor fair", "fair", "poor"]
   })
 }
 
@@ -228,22 +228,27 @@ fn trial_start(id: Str) -> Moment {
 }
 
 // Returns the status that a trial of good1 and good2 has to end with. If the clock was set back as
-// it started, its first second may be one in which the site wasn't yet showing the story.
+// it started, its first second may be one in which the site was still showing good1 alone.
 fn exact_result(id: Str, seconds: Int) -> Text {
   first = trial_start(id).micros().ceil_div(1_000_000)
-  shown = List
-    .filled_by(seconds, offset => first + offset)
-    .filter(second => site.page_at(Peers.received, id, Moment.from_seconds(second)) is not none)
-  expect shown.size >= seconds - 1
+  all = List.filled_by(seconds, offset => first + offset)
+  unsplit = all.filter(second => {
+    site.page_at(Peers.received, id, Moment.from_seconds(second))?.version == 1
+  })
 
-  var counts = ""
-  for position in 1..=2 {
-    views = 6 * shown.count(second => 1 + second % 2 == position)
-    counts.add("       position {position}: {views / 2} of {views} clicked\n")
+  expect unsplit.size <= 1
+
+  var status = "{id}: no clear difference, headline 1 stays\n"
+  for (line, extra) in [("1. 100%       good1", 6), ("2. 0%         good2", -6)] {
+    status.add("  {line}\n")
+    for position in 1..=2 {
+      views = 6 * all.count(second => 1 + second % 2 == position)
+        + extra * unsplit.count(second => 1 + second % 2 == position)
+      status.add("       position {position}: {views / 2} of {views} clicked\n")
+    }
   }
 
-  heading = "{id}: no clear difference, headline 1 stays"
-  "{heading}\n  1. 100%       good1\n{counts}  2. 0%         good2\n{counts}"
+  status
 }
 
 test "a trial's clock doesn't start while the judge can't yet know of it" {
@@ -251,9 +256,9 @@ test "a trial's clock doesn't start while the judge can't yet know of it" {
     editor("submit a good1 good2")
     set_peer("publisher", :slow(1s))
     _ = start_worker("--wait 6s --duration 4s")
-    wait(2.5s)
+    wait(5.5s)
 
-    // Someone holds the journal while the publisher's answer comes in.
+    // Someone holds the journal while the publisher's answer to the split comes in.
     released = main_host().run_function(() => {
       _lock = io.lock("trials/journal.jsonl") catch e { panic("can't lock the journal: {e}") }
       _ = tasks.sleep(5s)
@@ -278,7 +283,7 @@ test "whatever fails, the counts are exact and a withdrawn headline stays off th
       process = start_worker(options)
       wait(3s)
       _ = tasks.all(() => run_command("withdraw b 1"), () => run_command("override b 1"))
-      wait(12s)
+      wait(16s)
       process
     })
 

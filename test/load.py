@@ -48,7 +48,8 @@ class Site(BaseHTTPRequestHandler):
 
     def do_POST(self):
         update = json.loads(self.rfile.read(int(self.headers["content-length"])))
-        published.append((now_ms(), update))
+        if update["version"] > 1:  # The first has only the headline that a queued story shows.
+            published.append((now_ms(), update))
         self.reply("{}")
 
     def reply(self, text):
