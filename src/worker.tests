@@ -99,6 +99,20 @@ test "four mistyped ids don't keep a good story from running" {
   })
 }
 
+test "a story that was taken down frees its slot once every headline is withdrawn" {
+  with_site(() => {
+    for id in ["fire", "storm"] { editor("submit {id} good1 good2") }
+    _ = start_worker("--max-trials 1")
+    wait(10s)
+    expect stage("fire").starts_with("running")
+    Peers.rejected["fire"] = 410
+    for number in 1..=2 { editor("withdraw fire {number}") }
+    wait(10s)
+    expect stage("fire") == "editor's override, no headline is left"
+    expect stage("storm").starts_with("running")
+  })
+}
+
 // A minute has 30 seconds in each position, with 6 views a second of each headline.
 const even_result = """
   storm: no clear difference, headline 1 stays
