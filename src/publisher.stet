@@ -64,6 +64,11 @@ pub fn run(folder: Path, api: web.Client, pace: Duration) {
   }
 }
 
+// The page has these shares. A story that isn't on the site has none.
+spec fn is_acceptance(response: web.Response, update: Update) -> Bool {
+  response.ok() or (update.shares.is_empty() and response.status is 404 | 410)
+}
+
 // Returns how long to wait before the next turn.
 fn Sender.take_turn(edit self) -> Duration {
   claim post.calls.size <= 1
@@ -86,10 +91,19 @@ fn Sender.take_turn(edit self) -> Duration {
   // Only the version that the publisher accepted is confirmed, and not one that has come since.
   claim before Journal.append(_, _, entry) {
     any post(_, update, _) returned :response(response) {
-      response.ok()
+      is_acceptance(response, update)
         and entry.story == update.story
         and entry.action is :change(:confirm(version, _))
         and version == update.version
+    }
+  }
+
+  // And every version that it accepted is confirmed.
+  claim if succeeds {
+    after post(_, update, _) returned sent {
+      if sent is :response(response) and is_acceptance(response, update) {
+        Journal.append returned _
+      }
     }
   }
 

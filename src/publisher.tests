@@ -138,6 +138,23 @@ test "whatever the publisher's limit, each story gets its turn, and editors' dec
   })
 }
 
+test "a request is sent again unless it's accepted, or clears a story that the site doesn't have" {
+  with_site(() => {
+    status = each(200, 204, 400, 401, 403, 404, 405, 409, 410, 429, 500, 503)
+    is_empty = each(true, false)
+    editor("submit storm A B")
+    editor("withdraw storm 1")
+    if is_empty { editor("withdraw storm 2") }
+    set_peer("publisher", :status(status))
+    since = checkpoint()
+    _ = start_worker()
+    wait(5s)
+    is_done = status < 300 or (status is 404 | 410 and is_empty)
+    expect since.outgoing_calls("POST /shares").size == if is_done { 1 } else { 2 }
+    expect run_command("status").stdout.contains("(not published yet)") == not is_done
+  })
+}
+
 test "restarts don't get around the pace, and nothing confirmed is sent twice" {
   with_site(() => {
     for id in ["a", "b", "c"] { editor("submit {id} A B") }
