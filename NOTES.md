@@ -52,7 +52,8 @@ SPEC.md is a brief, so these were decided without the owner.
   publisher has accepted some version of its shares, and of those stories, the one submitted first
   goes first. One that's passed over keeps its place. A slot that an older journal gave stands.
 - A trial's views count from when the publisher accepts its split. Its slot is freed when the
-  publisher accepts its ending.
+  publisher accepts its ending. A 404 or 410 counts as accepting an empty list of shares, however
+  the list came to be empty, and as a failure for any other list.
 - With no clear difference, the first headline that's still in the trial stays.
 - If withdrawals leave one contender, or remove the headline that a trial ended with, that's an
   editor's override. The first remaining contender stays, or else the first retired headline.

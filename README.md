@@ -52,7 +52,9 @@ be within a minute of the worker's.
     {"story": "storm", "version": 3, "shares": [{"headline": 2, "text": "No school today", "share": 1}]}
 
 It has to keep each story's highest version, and answer 2xx even to an older or repeated one. If
-it's called too often, it has to answer 429, which is taken to be about every story.
+it's called too often, it has to answer 429, which is taken to be about every story. It may answer
+404 or 410 only for a story that isn't on the site, since either one counts as accepting an empty
+list of shares.
 
 ## What's proved
 The numbers are those of the rules in NOTES.md. Each proof is about one run of the program.

@@ -112,7 +112,7 @@ fn Sender.take_turn(edit self) -> Duration {
   id = @line.next(@log.stories) else return idle_pause
   update = update_for(id, @log.stories[id])
   result = post(@api, update, lock)
-  answer = answer_of(result)
+  answer = answer_of(update, result)
   @line.end_turn(id, @log.stories[id].is_urgent(), answer)
   if answer is :accepted {
     // This may start a trial, so the time is read while the journal is locked. With an earlier
@@ -130,10 +130,12 @@ fn Sender.take_turn(edit self) -> Duration {
   max(@pace, requested else 0s)
 }
 
-fn answer_of(sent: web.SendResult) -> Answer {
-  match sent {
-    :response(response) if response.ok() => :accepted
-    :response(response) if response.status == 429 => :too_soon
+fn answer_of(update: Update, sent: web.SendResult) -> Answer {
+  :response(response) = sent else return :failed
+  if response.ok() { return :accepted }
+  match response.status {
+    404 | 410 if update.shares.is_empty() => :accepted
+    429 => :too_soon
     else => :failed
   }
 }
