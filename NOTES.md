@@ -14,10 +14,6 @@ SPEC.md is a brief, so these were decided without the owner.
    alternative is to wait for good, or to mark such results in `status`.
 4. **What if editors withdraw every headline of a story?** The withdrawal is obeyed, and the
    publisher is sent an empty list of shares.
-5. **Should an editor be able to cancel a story that the publisher always rejects?** Today it keeps
-   its slot even after every headline is withdrawn, since its split may be on the page. So with the
-   default limit, four mistyped ids that get a 404 stop all trials. A `cancel` command would mend
-   that, at the risk of one split too many on the page.
 6. **Can the journal be trusted to be whole?** A withdrawal is lost without warning, and its
    headline sent again, if the worker is started on an older copy of the journal, or if its last
    lines are cut off or zeroed, which looks like a crash. The same can follow from three faults in a
@@ -46,6 +42,7 @@ SPEC.md is a brief, so these were decided without the owner.
 6. The publisher is never called faster than its limit, and ends up with the newest shares.
 7. Each trial ends with a winner, an editor's override or no clear difference.
 8. A story that the publisher has never accepted is never given a slot.
+9. Once `cancel` succeeds, none of that story's headlines is sent again, even after a crash.
 
 ## Other rules
 - A queued story shows its first headline that wasn't withdrawn. It gets a slot only once the
@@ -62,7 +59,8 @@ SPEC.md is a brief, so these were decided without the owner.
   blank or identical. A withdrawal applies to that story alone.
 - A withdrawal reaches the page with the worker's next request, so not while the worker is stopped.
   If `withdraw` can't tell within 30 s that the worker's request has ended, it exits with 3, and the
-  withdrawal still stands.
+  withdrawal still stands. `cancel` does the same, and no request has only some of the headlines
+  gone because of it. Both commands may be repeated.
 - Withdrawals and overrides are published first. A request that fails is sent again with the newest
   shares, and no sooner than the publisher's Retry-After. After a 429 the story keeps its place in
   line. After any other failure it goes to the back, and if it was an editor's decision, the story

@@ -19,6 +19,7 @@ it's sent, and this trial takes about half a minute there.
 |-|-|
 | `submit STORY HEADLINE...` | Queues a trial. Headlines are numbered from 1 |
 | `withdraw STORY NUMBER` | Takes a headline out. Once this succeeds, it's never sent again |
+| `cancel STORY` | Withdraws all of a story's headlines in one step, at any stage |
 | `override STORY NUMBER` | Ends the trial with that headline, or replaces its result |
 | `status [STORY]` | Shows every story, or one with the counts as of its last verdict |
 | `run` | Runs the worker. Stop it with any signal, and the next run carries on |

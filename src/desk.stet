@@ -26,6 +26,25 @@ pub fn withdraw(folder: Path, id: Str, number: Int) {
   }
 
   record(folder, id, :change(:withdraw(number)))
+  wait_for_request(folder)
+}
+
+// Withdraws all of the story's headlines. It takes one entry, so a crash can't leave some of them.
+pub fn cancel(folder: Path, id: Str) {
+  claim Journal.append.calls.size <= 1
+  claim if succeeds { publisher.lock_sending(folder) returned _ }
+  claim before publisher.lock_sending(_, _) {
+    any Journal.append(_, _, entry) returned _ {
+      entry.story == id and entry.action == :change(:cancel)
+    }
+  }
+
+  record(folder, id, :change(:cancel))
+  wait_for_request(folder)
+}
+
+// Waits out any request that the worker began before a withdrawal was recorded.
+fn wait_for_request(folder: Path) {
   _lock = publisher.lock_sending(folder, publisher.request_timeout * 6) catch e {
     fail error.other("the withdrawal is recorded, but the worker may be sending the headline: {e}")
   }

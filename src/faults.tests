@@ -33,9 +33,12 @@ fn cut_power_and_restart() {
   _ = start_worker()
 }
 
+fn updates_sent(since: Checkpoint) -> List<Update> {
+  since.outgoing_calls("POST /shares").map(call => json.decode<Update>(call.body))
+}
+
 fn headlines_sent(since: Checkpoint) -> List<Text> {
-  updates = since.outgoing_calls("POST /shares").map(call => json.decode<Update>(call.body))
-  updates.flat_map(update => update.shares.map(share => share.text))
+  updates_sent(since).flat_map(update => update.shares.map(share => share.text))
 }
 
 test "whatever fails, a withdrawal that succeeded is obeyed from then on, and isn't lost" {
@@ -77,6 +80,36 @@ test "whatever fails, a withdrawal that succeeded while no worker ran outlasts a
     cut_power_and_restart()
     wait(5s)
     if succeeded { expect headlines_sent(since) == ["poor", "poor", "fair"] }
+  })
+}
+
+test "whatever fails, a story is canceled whole or not at all, and for good if that succeeded" {
+  set_time_limit(120s)
+  with_site(() => {
+    editor("submit storm good poor fair")
+    first = start_worker()
+    wait(3.5s)
+    first.signal(:kill)
+
+    // The editor acts while the split is being sent.
+    set_peer("publisher", :slow(500ms))
+    since = checkpoint()
+    (result, canceled) = simulate(() => {
+      var worker = start_worker()
+      supervise(edit worker, 2.25s)
+      result = run_command("cancel storm")
+      canceled = checkpoint()
+      supervise(edit worker, 3s)
+      (result, canceled)
+    })
+
+    cut_power_and_restart()
+    wait(10s)
+    is_recorded = run_command("status storm").stdout.contains("withdrawn")
+    expect Peers.on_page("storm") == if is_recorded { "" } else { "good poor fair" }
+    expect updates_sent(since).all(update => update.shares.size is 0 | 3)
+    if result.stderr.contains("the withdrawal is recorded") { expect is_recorded }
+    if result.exit_code == 0 { expect is_recorded and headlines_sent(canceled).is_empty() }
   })
 }
 

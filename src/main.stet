@@ -19,6 +19,7 @@ type Command =
   | run(worker.Options)                            // run the trials, until stopped
   | submit(story: StoryId, headlines: List<Text>)  // queue a trial of these headlines
   | withdraw(story: StoryId, number: Int)          // never send this headline out again
+  | cancel(story: StoryId)                         // withdraw all of a story's headlines
   | override(story: StoryId, number: Int)          // end the trial with this headline
   | status(story: StoryId?)                        // show one story, or all of them
 
@@ -52,13 +53,16 @@ fn run(folder: Path, command: Command) {
 
   // The worker never records an editor's decision, so it can't replace one.
   claim before journal.Journal.append(_, _, entry) {
-    if command is :run(_) { entry.action is not :change(:override(_) | :withdraw(_)) }
+    if command is :run(_) {
+      entry.action is not :change(:override(_) | :withdraw(_) | :cancel)
+    }
   }
 
   match command {
     :run(options) => worker.run(folder, options)
     :submit(id, headlines) => desk.submit(folder, id, headlines)
     :withdraw(id, number) => desk.withdraw(folder, id, number)
+    :cancel(id) => desk.cancel(folder, id)
     :override(id, number) => desk.override(folder, id, number)
     :status(id) => io.write_stdout(desk.status(folder, id))
   }

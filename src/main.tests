@@ -56,9 +56,61 @@ test "a command that's refused records nothing" {
     expect run_command("override storm 1") == refused("that headline was withdrawn")
     expect run_command("withdraw storm 4") == refused("the story has no headline with that number")
     expect run_command("withdraw vote 1") == refused("there's no such story")
+    expect run_command("cancel vote") == refused("there's no such story")
     expect run_command("status vote") == refused("there's no such story")
     expect run_command("withdraw storm one").exit_code == 2
     expect read_file(journal_path) == before
+  })
+}
+
+fn with_journal(lines: [Str], scene: fn()) {
+  scenarios.run(main, autostart: false, files: [(journal_path, lines.join("\n") + "\n")], scene)
+}
+
+test "a running story is canceled for good, and the others are left alone" {
+  lines = [
+    `{"at":"2027-01-08T09:00:00Z","story":"storm","action":{"submit":["Storm closes schools","No school today","Stay at home"]}}`,
+    `{"at":"2027-01-08T09:00:01Z","story":"storm","action":{"change":"admit"}}`,
+    `{"at":"2027-01-08T09:00:02Z","story":"storm","action":{"change":{"confirm":[2,"2027-01-08T09:00:02Z"]}}}`,
+    `{"at":"2027-01-08T09:00:03Z","story":"vote","action":{"submit":["Council votes","Tax goes up"]}}`,
+  ]
+  with_journal(lines, () => {
+    for _ in 0..2 { expect run_command("cancel storm") == CommandResult {} }
+    expect run_command("override storm 2") == refused("that headline was withdrawn")
+    expect run_command("cancel strom") == refused("there's no such story")
+    stdout = """
+      storm: editor's override, no headline is left (not published yet)
+        1. withdrawn  Storm closes schools
+        2. withdrawn  No school today
+        3. withdrawn  Stay at home
+      vote: queued (not published yet)
+        1. 100%       Council votes
+        2. 0%         Tax goes up
+
+      """
+    expect run_command("status") == CommandResult { stdout }
+  })
+}
+
+test "a story that's canceled after a win keeps its counts" {
+  lines = [
+    `{"at":"2027-01-08T09:00:00Z","story":"fire","action":{"submit":["Fire at the docks","Docks ablaze"]}}`,
+    `{"at":"2027-01-08T09:00:01Z","story":"fire","action":{"change":"admit"}}`,
+    `{"at":"2027-01-08T09:00:02Z","story":"fire","action":{"change":{"confirm":[2,"2027-01-08T09:00:02Z"]}}}`,
+    `{"at":"2027-01-08T09:00:03Z","story":"fire","action":{"change":{"retire":1}},"counts":[{"headline":1,"position":1,"views":5000,"clicks":100},{"headline":2,"position":1,"views":5000,"clicks":400}]}`,
+    `{"at":"2027-01-08T09:00:04Z","story":"fire","action":{"change":{"confirm":[3,"2027-01-08T09:00:04Z"]}}}`,
+  ]
+  with_journal(lines, () => {
+    expect run_command("cancel fire") == CommandResult {}
+    stdout = """
+      fire: editor's override, no headline is left (not published yet)
+        1. withdrawn  Fire at the docks
+             position 1: 100 of 5000 clicked
+        2. withdrawn  Docks ablaze
+             position 1: 400 of 5000 clicked
+
+      """
+    expect run_command("status fire") == CommandResult { stdout }
   })
 }
 
@@ -111,6 +163,7 @@ test "a damaged line is never skipped, since it could be a withdrawal" {
 table Edit | arguments: Str {
   submit   | "submit vote D E"
   withdraw | "withdraw storm 2"
+  cancel   | "cancel storm"
   override | "override storm 2"
 }
 

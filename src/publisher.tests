@@ -50,27 +50,29 @@ test "a withdrawal waits for a request that's under way" {
     editor("submit storm A B")
     _ = start_worker()
     wait(2.5s)
-    editor("withdraw storm 1")
+    (command, page) = each(("withdraw storm 1", "B"), ("cancel storm", ""))
+    editor(command)
     expect Peers.received.size == 1
     Peers.banned.add("A")
     wait(10s)
-    expect Peers.on_page("storm") == "B"
+    expect Peers.on_page("storm") == page
   })
 }
 
 test "a withdrawal that can't tell whether a request has ended says so, and still stands" {
   with_site(() => {
     editor("submit storm A B")
+    (command, page) = each(("withdraw storm 1", "B"), ("cancel storm", ""))
     result = main_host().run_function(() => {
       _lock = publisher.lock_sending("trials", 0s) catch e { panic("can't take the lock: {e}") }
-      run_command("withdraw storm 1")
+      run_command(command)
     })
 
     expect result.exit_code == 3 and result.stderr.contains("the withdrawal is recorded")
     Peers.banned.add("A")
     _ = start_worker()
     wait(5s)
-    expect Peers.on_page("storm") == "B"
+    expect Peers.on_page("storm") == page
   })
 }
 

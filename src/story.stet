@@ -10,6 +10,7 @@ pub type Outcome = winner(Int) | overridden(Int?) | no_clear_difference(Int)
 
 pub type Change =
   | withdraw(Int)
+  | cancel  // Every headline is withdrawn at once.
   | override(Int)
   | admit                              // The trial gets a slot.
   | confirm(version: Int, at: Moment)  // The publisher has accepted this version of the shares.
@@ -39,7 +40,7 @@ pub type Story {
   // This goes up whenever the headlines to show change.
   pub readonly version: Int = 1,
   pub readonly confirmed_version: Int = 0,
-  // The version as of an editor's last withdrawal or override.
+  // The version as of an editor's last decision.
   edited_version: Int = 0,
 }
   claim if @stage is :starting | :running(_) { @holds_slot }
@@ -162,6 +163,13 @@ pub fn Story.after(self, change: Change) -> Story fails Refusal {
     result.texts == @texts and result.withdrawn.has_all(@withdrawn)
   }
 
+  // Any story can be canceled, which withdraws all of its headlines.
+  claim if change is :cancel {
+    succeeds
+      and result.stage == :ended(:overridden(none))
+      and every number in 1..=@texts.size { result.withdrawn.has(number) }
+  }
+
   // Only admission takes a slot.
   claim if succeeds and result.holds_slot { @holds_slot or change is :admit }
 
@@ -189,7 +197,8 @@ pub fn Story.after(self, change: Change) -> Story fails Refusal {
 
   claim if succeeds and @stage is :ended(outcome) and result.stage != @stage {
     result.stage is :ended(:overridden(_))
-      and (change is :override(_) or (change is :withdraw(number) and outcome.headline() == number))
+      and (change is :override(_) | :cancel
+        or (change is :withdraw(number) and outcome.headline() == number))
   }
 
   // An editor can choose any headline that wasn't withdrawn.
@@ -215,7 +224,7 @@ pub fn Story.after(self, change: Change) -> Story fails Refusal {
       :winner(kept) => change is :retire(_)
         and every number: Int { result.is_contender(number) == (number == kept) }
       :no_clear_difference(kept) => change is :expire and result.is_contender(kept)
-      :overridden(_) => change is :withdraw(_) | :override(_)
+      :overridden(_) => change is :withdraw(_) | :cancel | :override(_)
     }
   }
 
@@ -231,6 +240,7 @@ pub fn Story.after(self, change: Change) -> Story fails Refusal {
 
   var next = match change {
     :withdraw(number) => @after_withdrawal(number)
+    :cancel => @after_cancellation()
     :override(number) => @after_override(number)
     :admit => @after_admission()
     :confirm(version, at) => @after_confirmation(version, at)
@@ -239,7 +249,7 @@ pub fn Story.after(self, change: Change) -> Story fails Refusal {
   }
 
   if next.shown() != @shown() { next.version += 1 }
-  if change is :withdraw(_) | :override(_) { next.edited_version = next.version }
+  if change is :withdraw(_) | :cancel | :override(_) { next.edited_version = next.version }
   next
 }
 
@@ -257,6 +267,11 @@ fn Story.after_withdrawal(self, number: Int) -> Story {
   fallback = others.first() else @not_withdrawn().first_where(other => other != number)
   stage: Stage = if is_decided { :ended(:overridden(fallback)) } else { @stage }
   Story { ..self, withdrawn: @withdrawn.union(Set.of([number])), stage }
+}
+
+fn Story.after_cancellation(self) -> Story {
+  withdrawn = @withdrawn.union(Set.of(@not_withdrawn()))
+  Story { ..self, withdrawn, stage: :ended(:overridden(none)) }
 }
 
 fn Story.after_override(self, number: Int) -> Story {

@@ -65,6 +65,21 @@ test "withdrawing a retired headline is urgent only if it may still be on the pa
   expect not trial_after([:retire(1), :confirm(3, noon), :withdraw(1)]).is_urgent()
 }
 
+test "at any stage, canceling is like withdrawing every headline, but makes just one version" {
+  story = each(
+    story_after([]),
+    story_after([:admit]),
+    trial_after([:retire(1)]),
+    trial_after([:retire(1), :retire(2), :confirm(4, noon)]),
+    trial_after([:withdraw(2), :expire]),
+  )
+  canceled = story.after(:cancel)
+  one_by_one = story.after(:withdraw(1)).after(:withdraw(2)).after(:withdraw(3))
+  version = story.version + 1
+  expect canceled == Story { ..one_by_one, version, edited_version: version }
+  expect canceled.after(:cancel) == canceled
+}
+
 test "an older request that's accepted late leaves the newer shares to be sent" {
   late = trial_after([:retire(1), :withdraw(2), :confirm(3, noon)])
   expect late.needs_publishing() and late.is_urgent() and late.holds_slot
@@ -73,7 +88,15 @@ test "an older request that's accepted late leaves the newer shares to be sent" 
 }
 
 type Number = Int where 0 <= it <= 4
-type Step = withdraw(Number) | override(Number) | retire(Number) | admit | confirm(Lag) | expire
+
+type Step =
+  | withdraw(Number)
+  | cancel
+  | override(Number)
+  | retire(Number)
+  | admit
+  | confirm(Lag)
+  | expire
 
 // How many versions behind the newest one a request is, by the time that it's accepted.
 type Lag = Int where 0 <= it <= 2
@@ -88,6 +111,7 @@ test "whatever happens, the page has a headline to show, and each version means 
   for step in steps {
     change: Change = match step {
       :withdraw(number) => :withdraw(number)
+      :cancel => :cancel
       :override(number) => :override(number)
       :retire(number) => :retire(number)
       :admit => :admit

@@ -106,7 +106,12 @@ test "a story that was taken down frees its slot once every headline is withdraw
     wait(10s)
     expect stage("fire").starts_with("running")
     Peers.rejected["fire"] = 410
-    for number in 1..=2 { editor("withdraw fire {number}") }
+    if each(true, false) {
+      editor("cancel fire")
+    } else {
+      for number in 1..=2 { editor("withdraw fire {number}") }
+    }
+
     wait(10s)
     expect stage("fire") == "editor's override, no headline is left"
     expect stage("storm").starts_with("running")
