@@ -196,6 +196,24 @@ test "a server that stays silent doesn't keep a trial from ending" {
   })
 }
 
+test "a result says so if the server that has the clicks was left out" {
+  with_site(() => {
+    editor("submit storm poor good")
+    set_peer("clicks", :down)
+    _ = start_worker("{quick} --patience 30s")
+    wait(80s)
+    stdout = """
+      storm: no clear difference, headline 1 stays
+        judged without server 2
+        1. 100%       poor
+        2. 0%         good
+
+      """
+    expect run_command("status").stdout == stdout
+    expect run_command("status storm").stdout.lines()[..3] == stdout.lines()[..3]
+  })
+}
+
 test "the best headline is withdrawn, and the trial goes on without it" {
   with_site(() => {
     editor("submit storm good poor fair")
