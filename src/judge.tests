@@ -1,3 +1,4 @@
+import io
 import system { FakeDisk }
 import tasks
 
@@ -74,5 +75,72 @@ test "a free slot goes to the first story submitted that the publisher has accep
 
     judge.review([])
     expect judge.log.stories.all((id, item) => item.holds_slot == admitted.has(id))
+  }
+}
+
+fn start_trial(headlines: List<Text>, server_count: Size) -> Judge {
+  desk.submit("trials", "storm", headlines)
+  accept("storm")
+  var judge = Judge.new("trials", policy, server_count)
+  judge.review([])
+  accept("storm", Moment.from_ms(Clock.now().ms()))
+  judge
+}
+
+fn views(headline: Int, count: Size, at: Moment) -> List<Event> {
+  List.filled_by(count, number => {
+    view = "{at}-{headline}-{number}"
+    Event.view(feed.View { story: "storm", view, at: at.ms(), headline, position: 1 })
+  })
+}
+
+// Returns a click, after that delay, on each of the first of those views.
+fn clicks(headline: Int, count: Size, at: Moment, delay: Duration = 0s) -> List<Event> {
+  List.filled_by(count, number => {
+    Event.click(Click { story: "storm", view: "{at}-{headline}-{number}", at: (at + delay).ms() })
+  })
+}
+
+fn verdict_count() -> Int { io.read_text("trials/journal.jsonl").count(`"counts"`) }
+
+type ServerIndex = Int where 0 <= it <= 2
+type Loser = Int where 1 <= it <= 3
+type Happening = nothing | loss(Loser) | time_up | restart | withdrawal(Loser) | override | cancel
+
+// One server answers with all the events. Each of the others answers too, or has been left out.
+data Round { source: ServerIndex, is_down: [Bool; 3], happening: Happening }
+
+test "status names just the servers that were left out at a verdict, whatever comes after" (
+  rounds: List<Round>,
+) {
+  var judge = start_trial(["A", "B", "C", "D"], 3), missed = Set<Int>()
+  for round in rounds {
+    var events = List<Event>()
+    at = Clock.now()
+    match round.happening {
+      :nothing => {}
+      :loss(loser) => events = views(loser, 100, at) + views(4, 100, at) + clicks(4, 100, at)
+      :time_up => _ = tasks.sleep(policy.duration)
+      :restart => judge = Judge.new("trials", policy, 3)
+      :withdrawal(number) => desk.withdraw("trials", "storm", number)
+      :override => desk.override("trials", "storm", 4) catch :was_withdrawn {}
+      :cancel => desk.cancel("trials", "storm")
+    }
+
+    _ = tasks.sleep(policy.wait)
+    var reports: List<(Size, Report)> = [(round.source, :advanced(events, Clock.now()))]
+    down = [0, 1, 2].filter(index => index != round.source and round.is_down[index])
+    for index in 0..3 {
+      report: Report = if down.has(index) { :stalled(6m) } else { :advanced([], Clock.now()) }
+      reports.push((Size(index), report))
+    }
+
+    before = verdict_count()
+    judge.review(reports)
+    if verdict_count() > before { missed.extend(down) }
+    warnings = missed.keys().sorted().map(index => "  judged without server {index + 1}\n").join("")
+    for status in [desk.status("trials", none), desk.status("trials", "storm")] {
+      expect (status.cut('\n').1 else "").starts_with("{warnings}  1. ")
+    }
   }
 }
