@@ -9,9 +9,9 @@ SPEC.md is a brief, so these were decided without the owner.
 2. **What is "clear"?** A trial of equally good headlines should retire one in no more than about 1
    trial in 20, however often it's checked.
 3. **What if a server goes silent?** Counting waits for it, since it may hold clicks, but only for a
-   while. After that a trial is decided without its views and clicks, and only the log says so. If
+   while. After that a trial is decided without its views and clicks, and `status` says so. If
    every server is silent, nothing is counted, and no trial ends by itself until one answers. The
-   alternative is to wait for good, or to mark such results in `status`.
+   alternative is to wait for good.
 4. **What if editors withdraw every headline of a story?** The withdrawal is obeyed, and the
    publisher is sent an empty list of shares.
 6. **Can the journal be trusted to be whole?** A withdrawal is lost without warning, and its
@@ -43,6 +43,7 @@ SPEC.md is a brief, so these were decided without the owner.
 7. Each trial ends with a winner, an editor's override or no clear difference.
 8. A story that the publisher has never accepted is never given a slot.
 9. Once `cancel` succeeds, none of that story's headlines is sent again, even after a crash.
+10. A verdict that was made without a server always says so.
 
 ## Other rules
 - A queued story shows its first headline that wasn't withdrawn. It gets a slot only once the
@@ -74,6 +75,9 @@ SPEC.md is a brief, so these were decided without the owner.
   other way. One failed request uses at most 11 s of `--patience`. A server that was left out is
   waited for again as soon as it answers. The log numbers servers in the order of their `--server`
   options.
+- `status` lists each server that a story was judged without once, lowest first, by its number in
+  the run that gave the verdict. One that was back before the verdict gets no line, and nor does a
+  verdict in an older journal.
 - A restart applies its options to the running trials too, but a lower `--max-trials` stops none.
 - A damaged journal stops every command until someone mends it. Only a last line that a crash cut
   short is dropped, and not one that just lacks its newline. Every command, even `status`, needs

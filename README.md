@@ -35,6 +35,13 @@ for a refusal, 2 for a bad option and 3 for trouble with the files. `run` has th
 | `--pace` | 2s | The least time between two requests to the publisher |
 | `--patience` | 5m | How long a silent server holds up the counting |
 
+A server that's silent for longer than `--patience` is left out until it's back. If that was so at
+any of a story's verdicts (a retirement, a win or no clear difference), `status` says so from then on:
+
+    storm: no clear difference, headline 1 stays
+      judged without server 2
+      1. 100%       A
+
 ## What the site provides
 **Each server** answers `GET /events?from=TIME`, where times are milliseconds since 1970:
 

@@ -60,10 +60,10 @@ pub fn status(folder: Path, only: Text?) -> Text {
   log.refresh()
   if only is some(id) {
     item = log.stories.get(id) else fail Refusal.no_such_story
-    return describe(id, item, log.counts.get(id) else [])
+    return describe(log, id, item, log.counts.get(id) else [])
   }
 
-  log.stories.map((id, item) => describe(id, item, [])).join("")
+  log.stories.map((id, item) => describe(log, id, item, [])).join("")
 }
 
 pub fn describe_stage(stage: story.Stage) -> Text {
@@ -78,9 +78,13 @@ pub fn describe_stage(stage: story.Stage) -> Text {
   }
 }
 
-fn describe(id: Str, item: Story, counts: [Count]) -> Text {
+fn describe(log: Journal, id: Str, item: Story, counts: [Count]) -> Text {
   note = if item.needs_publishing() { " (not published yet)" } else { "" }
   var report = "{printf.replace_control_chars(id)}: {describe_stage(item.stage)}{note}\n"
+  if log.judged_without.get(id) is some(servers) {
+    for number in servers.keys().sorted() { report.add("  judged without server {number}\n") }
+  }
+
   for index, text in item.texts {
     number = index + 1
     report.add("  {number}. {standing(item, number).pad_end(9)}  ")

@@ -6,8 +6,16 @@ import ./story { Change, Refusal, Story }
 
 pub type Action = submit(List<Text>) | change(Change)
 
-// A verdict's entry has the counts that it rests on.
-pub data Entry { at: Moment, story: Text, action: Action, counts: List<Count>? = none }
+// A verdict's entry has the counts that it rests on, and the numbers of the servers that were left
+// out of them. Older journals don't have those numbers.
+pub data Entry {
+  at: Moment,
+  story: Text,
+  action: Action,
+  counts: List<Count>? = none,
+  judged_without: List<Int>? = none,
+}
+
 pub data Count { headline: Int, position: Int, views: Int, clicks: Int }
 
 pub Entry is Json { is_saved = true }
@@ -30,6 +38,8 @@ pub type Journal {
   path: Path,
   pub readonly stories: Stories = Map(),
   pub readonly counts: Map<Text, List<Count>> = Map(),  // As of each story's last verdict.
+  // The servers that were left out of any of a story's verdicts.
+  pub readonly judged_without: Map<Text, Set<Int>> = Map(),
   line_count: Int = 0,
   end: Size = 0,  // Where the last line that was read ends.
   bookmark: io.Bookmark? = none,
@@ -39,6 +49,13 @@ pub type Journal {
   // any `decide`.
   claim every method except [record] {
     every id, earlier in old @stories { @stories.get(id) is some(item) and item.follows(earlier) }
+  }
+
+  // Nor does any line take back that a story was judged without a server.
+  claim every method except [record] {
+    every id, earlier in old @judged_without {
+      @judged_without.get(id) is some(servers) and every number in earlier { servers.has(number) }
+    }
   }
 
 pub spec fn slots_taken(stories: Stories) -> Int { stories.count((_, item) => item.holds_slot) }
@@ -122,9 +139,16 @@ fn Journal.replay(edit self, line: [u8]) {
 
 fn Journal.keep(edit self, entry: Entry, take next: Story) {
   proved require if @stories.get(entry.story) is some(earlier) { next.follows(earlier) }
+  claim if entry.judged_without is some(numbers) {
+    @judged_without.get(entry.story) is some(servers)
+      and every number in numbers { servers.has(number) }
+  }
 
   @stories[entry.story] = next
   if entry.counts is some(counts) { @counts[entry.story] = counts }
+  if entry.judged_without is some(numbers) {
+    @judged_without.get_or_insert(entry.story, Set()).extend(numbers)
+  }
 }
 
 fn story_after(stories: Stories, entry: Entry) -> Story fails Refusal {

@@ -76,6 +76,16 @@ pub fn Judge.review(edit self, reports: [(Size, Report)]) {
         and identical(item, current))
   }
 
+  // A verdict names just the servers that are left out.
+  claim before Journal.append(_, _, entry) {
+    entry.is_admission()
+      or any Progress.horizon(progress, _) returned _ {
+        entry.judged_without is some(numbers) and every index, server in progress.servers {
+          numbers.has(index + 1) == (server.silence > progress.patience)
+        }
+      }
+  }
+
   @reviewed_at = Clock.now()
   @log.refresh()  // This comes first, since the reports may have events of a trial that just began.
   @track_running_trials()
@@ -83,20 +93,36 @@ pub fn Judge.review(edit self, reports: [(Size, Report)]) {
   for (server, report) in reports { @hear(server, report) }
 
   horizon = @servers.horizon(Clock.now())
+  left_out = @servers.left_out()
   for id, edit running in @trials {
     running.settle(horizon)
-    while decide(edit @log, stories => verdict_entry(id, stories[id], running, horizon)) {}
+    while decide(
+      edit @log,
+      stories => verdict_entry(id, stories[id], running, horizon, left_out),
+    ) {}
   }
 
   max_trials = @policy.max_trials
   while decide(edit @log, stories => admission_entry(stories, max_trials)) {}
 }
 
-fn verdict_entry(id: Str, item: Story, running: Trial, horizon: Moment) -> Entry? {
+fn verdict_entry(
+  id: Str,
+  item: Story,
+  running: Trial,
+  horizon: Moment,
+  left_out: List<Int>,
+) -> Entry? {
   proved require horizon <= running.evidence.horizon and running.evidence.is_settled_to(horizon)
 
   change = try running.verdict(item, horizon)
-  Entry { at: Clock.now(), story: id, action: :change(change), counts: running.counts() }
+  Entry {
+    at: Clock.now(),
+    story: id,
+    action: :change(change),
+    counts: running.counts(),
+    judged_without: left_out,
+  }
 }
 
 fn admission_entry(stories: Stories, max_trials: Int) -> Entry? {

@@ -35,6 +35,18 @@ pub fn Progress.stall(edit self, index: Size, time: Duration) {
 
 pub fn Progress.is_left_out(self, index: Size) -> Bool { @servers[index].silence > @patience }
 
+// Returns the numbers of the servers that are left out, counting from 1 as the log does.
+pub fn Progress.left_out(self) -> List<Int> {
+  claim every index, server in @servers { result.has(index + 1) == (server.silence > @patience) }
+
+  var numbers = List<Int>()
+  for index in 0..@servers.size {
+    if @is_left_out(index) { numbers.push(index + 1) }
+  }
+
+  numbers
+}
+
 // Every server that's still waited for has been read up to that time.
 pub spec fn Progress.is_read_to(self, time: Moment) -> Bool {
   every server in @servers { server.silence > @patience or time <= server.reached }
