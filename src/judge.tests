@@ -103,6 +103,19 @@ fn clicks(headline: Int, count: Size, at: Moment, delay: Duration = 0s) -> List<
 
 fn verdict_count() -> Int { io.read_text("trials/journal.jsonl").count(`"counts"`) }
 
+test "a server that's back decides nothing with just the first page of its backlog" {
+  var judge = start_trial(["A", "B"], 2)
+  at = Clock.now()
+  _ = tasks.sleep(6m)
+  seen = views(1, 5000, at) + views(2, 5000, at)
+  judge.review([(0, :advanced(seen, Clock.now())), (1, :stalled(6m))])
+
+  // B is far better, but its readers take longer to click.
+  judge.review([(1, :advanced(clicks(1, 100, at, delay: 1s), at + 2s))])
+  judge.review([(1, :advanced(clicks(2, 400, at, delay: 5s), Clock.now()))])
+  expect desk.status("trials", none).starts_with("storm: headline 2 won (not published yet)\n  1. ")
+}
+
 type ServerIndex = Int where 0 <= it <= 2
 type Loser = Int where 1 <= it <= 3
 type Happening = nothing | loss(Loser) | time_up | restart | withdrawal(Loser) | override | cancel
