@@ -61,6 +61,7 @@ pub fn Judge.review(edit self, reports: [(Size, Report)]) {
   }
 
   claim before Ledger.settle(_, horizon) { last Progress.horizon(_, _) returned horizon }
+  claim before Trial.verdict(_, _, horizon) { last Progress.horizon(_, _) returned horizon }
   claim every id, running in @trials {
     settled = running.evidence.horizon
     @servers.is_read_to(settled)

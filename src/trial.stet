@@ -100,6 +100,14 @@ pub fn Trial.verdict(self, item: Story, horizon: Moment) -> Change? {
     }
   }
 
+  // It rests on no view whose click may still be on its way.
+  claim if result is not none {
+    every id: Text {
+      visit = @evidence.visit(id)
+      not visit.is_counted or (visit.view is some(view) and view.at + @evidence.wait <= horizon)
+    }
+  }
+
   // It gives up only when the last view has had its time and been counted, and then it's decided.
   claim if result is some(:expire) {
     horizon >= @end + @evidence.wait and every id: Text {
