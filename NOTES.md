@@ -73,7 +73,8 @@ SPEC.md is a brief, so these were decided without the owner.
   U+FFFD. A stray byte or a NaN in a field that we don't read does no harm.
 - A server is treated as silent if its clock is over a minute ahead, or its page isn't JSON in some
   other way. One failed request uses at most 11 s of `--patience`. A server that was left out is
-  waited for again as soon as it answers. The log numbers servers in the order of their `--server`
+  waited for again as soon as it answers, and a trial then gets no verdict until that server has
+  been read as far as the trial had counted. The log numbers servers in the order of their `--server`
   options.
 - `status` lists each server that a story was judged without once, lowest first, by its number in
   the run that gave the verdict. One that was back before the verdict gets no line, and nor does a

@@ -118,6 +118,10 @@ pub fn Trial.verdict(self, item: Story, horizon: Moment) -> Change? {
   claim if item.stage is :running(_) and horizon >= @end + @evidence.wait { result is not none }
 
   if item.stage is not :running(_) { return none }
+
+  // A server that was left out is back, but still owes clicks for views that were counted
+  // meanwhile.
+  if horizon < min(@evidence.horizon, @deadline()) { return none }
   if compare.clearest_loss(@evidence.tallies, item.contenders(), item.texts.size) is some(loss) {
     return :retire(loss.loser)
   }
