@@ -172,3 +172,18 @@ test "a worker that was suspended doesn't leave a server out for one failed requ
     expect_every_click()
   })
 }
+
+test "a server that's an hour behind is waited for, and the log says so" {
+  with_site(() => {
+    Peers.click_skew = -3600
+    editor("submit storm A B")
+    worker = start_worker("{options} --patience 30s")
+    wait(5m)
+    expect run_command("status").stdout.starts_with("storm: running")
+    Peers.click_skew = 0
+    wait(10s)
+    expect_every_click()
+    expect worker.stderr().lines().filter(line => line.contains("server"))
+      == ["server 2 is behind", "server 2 has caught up"]
+  })
+}
