@@ -1,3 +1,5 @@
+import system { FakeLog }
+
 fn reports(bodies: [Text]) -> List<Report> { reports_of_bytes(bodies.map(body => copy body.bytes)) }
 
 fn reports_of_bytes(bodies: [List<u8>]) -> List<Report> {
@@ -70,4 +72,41 @@ test "a page that's damaged, stands still, goes back or is from the future is no
   )
   expect reports([`{"events":[],"until":9}`, bad, `{"events":[],"until":10}`])
     is [:advanced(_, _), :stalled(_), :advanced(_, _)]
+}
+
+// The patience is five minutes, and a second may pass before the page is read.
+table Lag   | time: Duration | is_late: Bool {
+  ahead     | 0s - 30s       | false
+  nothing   | 0s             | false
+  almost    | 298s           | false
+  just_over | 301s           | true
+  hour      | 1h             | true
+}
+
+type Answer = page(lag: Lag, has_more: Bool) | damaged
+
+test "whatever a server answers, the log says once that it's behind, and once that it's caught up" (
+  answers: List<Answer>,
+) with Log = FakeLog.new() {
+  var feed = Feed.new(2, web.Client { site: web.site("https://server.example") })
+  var expected = List<Text>()
+  for answer in answers {
+    var body = "nonsense"
+    if answer is :page(lag, has_more) {
+      body =
+        json.encode(RawPage { events: [], until: (Clock.now() - lag.time).ms(), more: has_more })
+      was_behind = expected.size % 2 == 1
+      if not was_behind and lag.is_late and not has_more { expected.push("server 2 is behind") }
+      if was_behind and not lag.is_late { expected.push("server 2 has caught up") }
+    }
+
+    var http = web.FakeHttp {
+      replies: [:response(web.Response { status: 200, body: copy body.bytes })],
+    }
+
+    _ = with Http = edit http { feed.poll(Moment.epoch()) }
+
+    // The lines about failures have a colon.
+    expect Log.lines.filter(line => not line.contains(":")) == expected
+  }
 }
