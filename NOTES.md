@@ -24,9 +24,6 @@ SPEC.md is a brief, so these were decided without the owner.
 8. **May the publisher act on a request that timed out, or whose worker was killed?** If so, a
    withdrawn headline can reach the page after `withdraw` succeeds, until the next version replaces
    it. The alternative is for `withdraw` to wait for that version, which needs a running worker.
-9. **What if a server answers, but stays far behind?** It's waited for however late it is, with
-   nothing in the log, so a clock that's an hour slow delays every verdict by an hour. The
-   alternative is to leave it out, and lose its clicks.
 10. **How exact are the servers' clocks?** Their stamps are believed. So a clock that's ahead can
     put up to a minute of views from before the split, all of one headline, into the trial. The
     alternative is to ignore each trial's first minute.

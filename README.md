@@ -42,6 +42,10 @@ any of a story's verdicts (a retirement, a win or no clear difference), `status`
       judged without server 2
       1. 100%       A
 
+A server that answers but runs late is waited for, however late it is. The log says `server 2 is
+behind` when its `until` is more than `--patience` behind the worker's clock without `more`, and
+`server 2 has caught up` when it's next within that.
+
 ## What the site provides
 **Each server** answers `GET /events?from=TIME`, where times are milliseconds since 1970:
 

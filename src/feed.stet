@@ -52,12 +52,16 @@ fn read_page(body: [u8], now: Moment) -> Page {
 pub type Feed {
   number: Int,  // Which --server this is, counting from 1.
   api: web.Client,
+  patience: Duration,
   reached: Moment = Moment.epoch(),
   is_failing: Bool = false,
+  is_behind: Bool = false,
   has_backlog: Bool = true,
 }
 
-pub fn Feed.new(number: Int, api: web.Client) -> Feed { Feed { number, api } }
+pub fn Feed.new(number: Int, api: web.Client, patience: Duration) -> Feed {
+  Feed { number, api, patience }
+}
 
 // Waits until it's time to ask again, and reads on, skipping anything before `needed_from`.
 pub fn Feed.poll(edit self, needed_from: Moment) -> Report {
@@ -89,5 +93,15 @@ fn Feed.fetch(edit self, from: Moment) -> Page? {
   }
 
   if replace(edit @is_failing, false) { Log.line("server {@number}: answering again") }
+  @log_lateness(page)
   page
+}
+
+// A late server holds up every verdict. One that has more to send is only working off a backlog.
+fn Feed.log_lateness(edit self, page: Page) {
+  if Clock.now() - page.until <= @patience {
+    if replace(edit @is_behind, false) { Log.line("server {@number} has caught up") }
+  } else if not page.has_more and not replace(edit @is_behind, true) {
+    Log.line("server {@number} is behind")
+  }
 }

@@ -5,7 +5,7 @@ fn reports(bodies: [Text]) -> List<Report> { reports_of_bytes(bodies.map(body =>
 fn reports_of_bytes(bodies: [List<u8>]) -> List<Report> {
   replies = bodies.map(body => web.SendResult.response(web.Response { status: 200, body }))
   var http = web.FakeHttp { replies }
-  var feed = Feed.new(1, web.Client { site: web.site("https://server.example") })
+  var feed = Feed.new(1, web.Client { site: web.site("https://server.example") }, 5m)
   with Http = edit http { bodies.map(_ => feed.poll(Moment.epoch())) }
 }
 
@@ -88,7 +88,7 @@ type Answer = page(lag: Lag, has_more: Bool) | damaged
 test "whatever a server answers, the log says once that it's behind, and once that it's caught up" (
   answers: List<Answer>,
 ) with Log = FakeLog.new() {
-  var feed = Feed.new(2, web.Client { site: web.site("https://server.example") })
+  var feed = Feed.new(2, web.Client { site: web.site("https://server.example") }, 5m)
   var expected = List<Text>()
   for answer in answers {
     var body = "nonsense"

@@ -107,7 +107,7 @@ fn run_tasks(folder: Path, options: Options, api: web.Client, servers: [web.Clie
           Needed.set(decider.needed_from())
         },
         () => tasks.each_index(servers.size, index => {
-          var reader = Feed.new(index + 1, servers[index])
+          var reader = Feed.new(index + 1, servers[index], patience)
           while queue.put(reports, (Size(index), reader.poll(Needed.get()))) {}
         }),
         () => publisher.run(folder, api, options.pace),
