@@ -35,8 +35,11 @@ for a refusal, 2 for a bad option and 3 for trouble with the files. `run` has th
 | `--pace` | 2s | The least time between two requests to the publisher |
 | `--patience` | 5m | How long a silent server holds up the counting |
 
+A story gets a slot only once the publisher has accepted it. So one with a mistyped id stays queued,
+and is sent again until it's canceled. Cancel a story that was taken down too, to free its slot.
+
 A server that's silent for longer than `--patience` is left out until it's back. If that was so at
-any of a story's verdicts (a retirement, a win or no clear difference), `status` says so from then on:
+any of a story's verdicts (a retirement, a win or no clear difference), `status` says so for good:
 
     storm: no clear difference, headline 1 stays
       judged without server 2
@@ -68,6 +71,19 @@ it's called too often, it has to answer 429, which is taken to be about every st
 404 or 410 only for a story that isn't on the site, since either one counts as accepting an empty
 list of shares.
 
+## Limits
+- **Silent servers.** A verdict lacks the views and clicks of a server that was left out, so it may
+  be wrong. While every server is silent, nothing is counted, and no trial ends by itself.
+- **The journal is trusted to be whole.** A withdrawal or a `cancel` is lost without warning, and
+  its headlines are sent again, if the worker is started on an older copy of the journal, or if its
+  last lines are cut off or zeroed, which looks like a crash. The same can follow from three faults
+  in a row: a writer is killed before its sync, the next sync fails, and the power is cut.
+- **A restart forgets Retry-After,** so each restart may send one request too early.
+- **The publisher may act late** on a request that timed out, or whose worker was killed. A headline
+  can then reach the page after `withdraw` or `cancel` succeeds, until the next version replaces it.
+- **The servers' stamps are believed.** A clock that's ahead can put up to a minute of views from
+  before the split, all of one headline, into the trial.
+
 ## What's proved
 The numbers are those of the rules in NOTES.md. Each proof is about one run of the program.
 
@@ -90,25 +106,34 @@ The numbers are those of the rules in NOTES.md. Each proof is about one run of t
    the positions are added up, and that a clear loser is found, is only tested.
 5. **Slots.** Only an admission takes a slot, and the worker records one only while fewer than
    `--max-trials` are taken. Only a story with a slot has its traffic split, and the slot is freed
-   exactly when its ending is confirmed. A queued story is picked whenever there's room, though
-   that it's the oldest, and is then admitted, is only tested.
+   exactly when its ending is confirmed. Whenever there's room, a queued story that the publisher
+   has accepted is picked, though that it's the oldest, and is then admitted, is only tested.
 6. **Publishing.** The worker sleeps for at least the pace before its first request, and between the
    end of each and the next. A story's version goes up whenever its headlines change, and it needs
-   publishing until that version is confirmed. Only a version that the publisher accepted is
-   confirmed. That `--pace` is the time that really passes, that Retry-After is obeyed, that the
-   shares are equal, and that every story gets its turn, withdrawals first, is only tested.
+   publishing until that version is confirmed. Unless the journal fails, a version is confirmed
+   exactly when the publisher answers 2xx, or 404 or 410 to an empty list. That `--pace` is the time
+   that really passes, that Retry-After is obeyed, that the shares are equal, and that every story
+   gets its turn, withdrawals first, is only tested.
 7. **Endings.** An ended trial stays ended, and the worker never changes its result or an editor's
    override. A retired headline stays out of the split, and a winner is the only contender left.
    A trial that's settled past its last view's waiting period always has a verdict, and "no clear
    difference" never comes sooner. The judge records nothing but verdicts and admissions. That the
    servers get that far, and that each verdict is recorded for its own story, is only tested.
+8. **Rejected stories.** The worker admits a story only if some version of it has been confirmed.
+9. **Canceling.** Any story can be canceled, which withdraws all of its headlines, so rule 3 covers
+   them. `cancel` writes at most one entry, and succeeds only after it has synced that and then
+   taken the sending lock.
+10. **Missing servers.** A verdict's entry names each server that's left out, and none that's waited
+    for. Each view that it rests on has had its waiting period on all the others. No later entry
+    takes a server off a story's list. Writing and replaying the entries, and that `status` prints
+    the list, are only tested, as are the log's lines about late servers.
 
 Recovery is only tested. Simulations kill the worker and the commands, cut the power, and fail the
 disk and the network, mostly with one fault at a time. They check that the counts come out exact,
 that a withdrawal which succeeded is obeyed from then on and isn't lost, that the pace and the limit
 are kept, and that the page ends up with the newest shares. Other tests give the servers wrong
-clocks and the publisher a rate limit, and suspend the worker. NOTES.md's open questions have the
-cases where a rule can still be broken.
+clocks and the publisher a rate limit, and suspend the worker. The limits above are the cases where
+a rule can still be broken.
 
 The journal is checked at run time. Each entry has to be one that its story accepts, both when it's
 written and when it's read.
