@@ -1,10 +1,10 @@
 # Notes
 
 ## Open questions
-1. **When is a server that was left out "back"?** It's waited for as soon as it answers, but it may
-   still owe clicks for views that were counted meanwhile. A trial gets no verdict until those are
-   in, and that verdict has no "judged without" line. The alternative is to judge at once and print
-   the line, which can retire the better headline.
+1. **Should a restarted worker hold its verdicts until it has caught up?** Retirements and wins are
+   to be unchanged, so it may still give one on the part of the trial that it has read again. The
+   earlier, fuller counts then stay, for good if it's a win, and may not bear the verdict out. The
+   alternative is to wait, as for a returning server.
 
 ## Rules that must always hold
 The owner has accepted the limits on these that README.md lists.
@@ -20,6 +20,12 @@ The owner has accepted the limits on these that README.md lists.
 8. A story that the publisher has never accepted is never given a slot.
 9. Once `cancel` succeeds, none of that story's headlines is sent again, even after a crash.
 10. A verdict that was made without a server always says so.
+11. A candidate never leads if another has a higher click rate in every position where both were
+    seen.
+12. Once a trial has ended, only an editor's command changes the headline that stays: not later
+    counts, a restart or an upgrade.
+13. Whenever the program chooses a headline to keep, it's the leader, if there is one, by the counts
+    that `report` then shows.
 
 ## Other rules
 - Editors use the command on the worker's machine.
@@ -31,9 +37,19 @@ The owner has accepted the limits on these that README.md lists.
 - A trial's views count from when the publisher accepts its split. Its slot is freed when the
   publisher accepts its ending. A 404 or 410 counts as accepting an empty list of shares, however
   the list came to be empty, and as a failure for any other list.
-- With no clear difference, the first headline that's still in the trial stays.
-- If withdrawals leave one contender, or remove the headline that a trial ended with, that's an
-  editor's override. The first remaining contender stays, or else the first retired headline.
+- With no clear difference, the leader stays, or the first candidate if there's no leader.
+- If withdrawals leave one contender, or remove the headline that stays, that's an editor's
+  override. The leader of the remaining candidates stays, or else the first of them.
+- A server that was left out is waited for as soon as it answers. A trial gets no verdict and no new
+  counts until that server has been read as far as the trial had counted.
+- A restarted worker has caught up once it has read as far as the earlier counts had, or up to the
+  time of a verdict in an older journal. Its own counts then replace them, even if they're smaller
+  because a server is left out or the options have changed. "No clear difference" always has its own.
+- "counted at" stands still while the counting does, as when a silent server is waited for.
+- A command that ends a trial keeps the counts that `report` had just then. Nothing is added later.
+- Trouble with the fresh counts is logged, and changes no exit code. The last verdict's counts serve
+  if they can't be read, and the last that were saved if newer ones can't be saved.
+- A view of a headline number that the story doesn't have isn't a counted view for `report`.
 - Withdrawing every headline is obeyed, and the publisher is sent an empty list of shares.
 - An override may choose a retired headline, but not a withdrawn one.
 - A story can be submitted once. It needs two or more headlines, which are trimmed and can't be
