@@ -2,7 +2,8 @@
 import error
 import io
 import printf
-import ./journal { Action, Count, Entry, Journal }
+import ./journal { Action, Count, Entry, Journal, Snapshot }
+import ./leader { FairRates }
 import ./publisher
 import ./story { Refusal, Story }
 
@@ -60,10 +61,18 @@ pub fn status(folder: Path, only: Text?) -> Text {
   log.refresh()
   if only is some(id) {
     item = log.stories.get(id) else fail Refusal.no_such_story
-    return describe(log, id, item, log.counts.get(id) else [])
+    return describe(log, id, item, log.snapshots.get(id)?.counts else [])
   }
 
   log.stories.map((id, item) => describe(log, id, item, [])).join("")
+}
+
+// Describes one story with each headline's totals, and says which leads.
+pub fn report(folder: Path, id: Str) -> Text {
+  var log = Journal.new(folder)
+  log.refresh()
+  item = log.stories.get(id) else fail Refusal.no_such_story
+  heading(log, id, item) + describe_totals(item, log.snapshots.get(id))
 }
 
 pub fn describe_stage(stage: story.Stage) -> Text {
@@ -79,22 +88,58 @@ pub fn describe_stage(stage: story.Stage) -> Text {
 }
 
 fn describe(log: Journal, id: Str, item: Story, counts: [Count]) -> Text {
-  note = if item.needs_publishing() { " (not published yet)" } else { "" }
-  var report = "{printf.replace_control_chars(id)}: {describe_stage(item.stage)}{note}\n"
-  if log.judged_without.get(id) is some(servers) {
-    for number in servers.keys().sorted() { report.add("  judged without server {number}\n") }
+  heading(log, id, item) + headline_lines(item, number => position_lines(counts, number))
+}
+
+fn describe_totals(item: Story, newest: Snapshot?) -> Text {
+  if newest is some(snapshot)
+      and snapshot.counts.any(count => count.views > 0 and item.has_headline(count.headline)) {
+    without = snapshot.left_out.sorted().map(number => ", without server {number}").join("")
+    rates = leader.fair_rates(snapshot.counts, item.candidates())
+    lines = headline_lines(item, number => total_line(snapshot.counts, number, rates))
+    return "  counted at {snapshot.at}{without}\n{lines}"
   }
 
+  "  nothing counted\n" + headline_lines(item, _ => "")
+}
+
+fn heading(log: Journal, id: Str, item: Story) -> Text {
+  note = if item.needs_publishing() { " (not published yet)" } else { "" }
+  var lines = "{printf.replace_control_chars(id)}: {describe_stage(item.stage)}{note}\n"
+  if log.judged_without.get(id) is some(servers) {
+    for number in servers.keys().sorted() { lines.add("  judged without server {number}\n") }
+  }
+
+  lines
+}
+
+// Each headline's line is followed by what `details` returns for its number.
+fn headline_lines(item: Story, details: fn(Int) -> Text) -> Text {
+  var lines = ""
   for index, text in item.texts {
     number = index + 1
-    report.add("  {number}. {standing(item, number).pad_end(9)}  ")
-    report.add("{printf.replace_control_chars(text)}\n")
-    for count in counts.filter(count => count.headline == number) {
-      report.add("       position {count.position}: {count.clicks} of {count.views} clicked\n")
-    }
+    lines.add("  {number}. {standing(item, number).pad_end(9)}  ")
+    lines.add("{printf.replace_control_chars(text)}\n{details(number)}")
   }
 
-  report
+  lines
+}
+
+fn position_lines(counts: [Count], number: Int) -> Text {
+  var lines = ""
+  for count in counts.filter(count => count.headline == number) {
+    lines.add("       position {count.position}: {count.clicks} of {count.views} clicked\n")
+  }
+
+  lines
+}
+
+fn total_line(counts: [Count], number: Int, rates: FairRates?) -> Text {
+  own = counts.filter(count => count.headline == number)
+  var line = "       {own.sum(count => count.clicks)} of {own.sum(count => count.views)} clicked"
+  if rates?.percentage(number) is some(rate) { line.add(", fair rate {rate}") }
+  if rates?.leader() == number { line.add(", leads") }
+  line + "\n"
 }
 
 fn standing(item: Story, number: Int) -> Text {

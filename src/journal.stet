@@ -18,6 +18,9 @@ pub data Entry {
 
 pub data Count { headline: Int, position: Int, views: Int, clicks: Int }
 
+// A trial's counts, with when the worker took them and the servers that were left out then.
+pub data Snapshot { at: Moment, counts: List<Count>, left_out: List<Int> }
+
 pub Entry is Json { is_saved = true }
 
 pub type Damage = bad_line(Int) | rewritten
@@ -37,7 +40,7 @@ pub type Stories = Map<Text, Story>
 pub type Journal {
   path: Path,
   pub readonly stories: Stories = Map(),
-  pub readonly counts: Map<Text, List<Count>> = Map(),  // As of each story's last verdict.
+  pub readonly snapshots: Map<Text, Snapshot> = Map(),  // As of each story's last verdict.
   // The servers that were left out of any of a story's verdicts.
   pub readonly judged_without: Map<Text, Set<Int>> = Map(),
   line_count: Int = 0,
@@ -61,6 +64,10 @@ pub type Journal {
 pub spec fn slots_taken(stories: Stories) -> Int { stories.count((_, item) => item.holds_slot) }
 
 pub spec fn Entry.is_admission(self) -> Bool { @action is :change(:admit) }
+
+fn Entry.snapshot(self) -> Snapshot? {
+  Snapshot { at: @at, counts: try @counts, left_out: @judged_without else [] }
+}
 
 // Nothing is read until the first `refresh` or `record`.
 pub fn Journal.new(folder: Path) -> Journal { Journal { path: "{folder}/journal.jsonl" } }
@@ -145,7 +152,7 @@ fn Journal.keep(edit self, entry: Entry, take next: Story) {
   }
 
   @stories[entry.story] = next
-  if entry.counts is some(counts) { @counts[entry.story] = counts }
+  if entry.snapshot() is some(snapshot) { @snapshots[entry.story] = snapshot }
   if entry.judged_without is some(numbers) {
     @judged_without.get_or_insert(entry.story, Set()).extend(numbers)
   }

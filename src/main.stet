@@ -22,6 +22,7 @@ type Command =
   | cancel(story: StoryId)                         // withdraw all of a story's headlines
   | override(story: StoryId, number: Int)          // end the trial with this headline
   | status(story: StoryId?)                        // show one story, or all of them
+  | report(story: StoryId)                         // show which of a story's headlines leads
 
 type StoryId = Text where not it.is_blank(), "can't be blank"
 
@@ -65,6 +66,7 @@ fn run(folder: Path, command: Command) {
     :cancel(id) => desk.cancel(folder, id)
     :override(id, number) => desk.override(folder, id, number)
     :status(id) => io.write_stdout(desk.status(folder, id))
+    :report(id) => io.write_stdout(desk.report(folder, id))
   }
 }
 

@@ -58,6 +58,8 @@ test "a command that's refused records nothing" {
     expect run_command("withdraw vote 1") == refused("there's no such story")
     expect run_command("cancel vote") == refused("there's no such story")
     expect run_command("status vote") == refused("there's no such story")
+    expect run_command("report vote") == refused("there's no such story")
+    expect run_command("report").exit_code == 2
     expect run_command("withdraw storm one").exit_code == 2
     expect read_file(journal_path) == before
   })
@@ -155,7 +157,7 @@ test "wherever the journal ends, each entry that's all there stands, and more ca
 test "a damaged line is never skipped, since it could be a withdrawal" {
   with_story(() => {
     add_to_journal(each("nonsense\n", `{"story":"storm","action":{"change":{"withdraw":1}}}`))
-    expect run_command("status")
+    expect run_command(each("status", "report storm"))
       == CommandResult { exit_code: 3, stderr: "headlines: line 2 of the journal is damaged\n" }
   })
 }

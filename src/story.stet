@@ -113,6 +113,12 @@ pub fn Story.contenders(self) -> List<Int> {
   @not_withdrawn().filter(number => not @retired.has(number))
 }
 
+// Returns the headlines that the program may choose to keep, lowest number first.
+pub fn Story.candidates(self) -> List<Int> {
+  contenders = @contenders()
+  if contenders.is_empty() { @not_withdrawn() } else { contenders }
+}
+
 fn Story.rivals_of(self, number: Int) -> List<Int> {
   claim every other: Int {
     result.has(other) == (other != number and @is_contender(other))
