@@ -9,7 +9,17 @@ import ./story { Refusal, Story }
 
 fn record(folder: Path, id: Str, action: Action) {
   var log = Journal.new(folder)
-  _ = log.record(_ => Entry { at: Clock.now(), story: id, action })
+  _ = log.record(current => {
+    Entry { at: Clock.now(), story: id, action, leader: successor(current, id, action) }
+  })
+}
+
+// Returns the leader of the remaining candidates, if this withdraws the headline that stays.
+fn successor(log: Journal, id: Str, action: Action) -> Int? {
+  :change(:withdraw(number)) = action else return none
+  item = try log.stories.get(id)
+  if not item.keeps(number) { return none }
+  leader.leader_of((try log.snapshots.get(id)).counts, item.candidates_without(number))
 }
 
 pub fn submit(folder: Path, id: Str, headlines: List<Text>) {

@@ -14,6 +14,9 @@ pub data Entry {
   action: Action,
   counts: List<Count>? = none,
   judged_without: List<Int>? = none,
+  // The leader that this entry keeps on the page. It isn't worked out again in a replay, so that
+  // the choices in older journals stand.
+  leader: Int? = none,
 }
 
 pub data Count { headline: Int, position: Int, views: Int, clicks: Int }
@@ -77,11 +80,11 @@ pub fn Journal.refresh(edit self) { _ = @record(_ => none) }
 
 // Takes in what others have recorded, and then records the entry that `decide` returns, if any.
 // Nobody else can record in between. Returns the entry once it's on the disk.
-pub fn Journal.record(edit self, decide: fn(Stories) -> Entry?) -> Entry? {
+pub fn Journal.record(edit self, decide: fn(Journal) -> Entry?) -> Entry? {
   var log = io.open_appender(@path, @bookmark.take())
   if log.change is :other and @end > 0 { fail Damage.rewritten }
   if log.change is not :same { @catch_up(edit log) }
-  decision = decide(@stories)
+  decision = decide(self)
   if decision is some(entry) { @append(edit log, entry) }
   @bookmark = log.into_bookmark()
   decision
@@ -162,6 +165,11 @@ fn story_after(stories: Stories, entry: Entry) -> Story fails Refusal {
   match entry.action {
     :submit(_) if stories.has(entry.story) => fail Refusal.story_exists
     :submit(headlines) => Story.new(headlines)
-    :change(change) => (stories.get(entry.story) else fail Refusal.no_such_story).after(change)
+    :change(change) => {
+      item = stories.get(entry.story) else fail Refusal.no_such_story
+      next = item.after(change, entry.leader)
+      if entry.leader is some(number) and not next.keeps(number) { fail Refusal.out_of_turn }
+      next
+    }
   }
 }

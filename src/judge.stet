@@ -4,6 +4,7 @@ import system
 import ./desk
 import ./feed { Click, Event, Report }
 import ./journal { Entry, Journal, Stories }
+import ./leader
 import ./ledger { Ledger }
 import ./progress { Progress }
 import ./story { Story }
@@ -117,12 +118,14 @@ fn verdict_entry(
   proved require horizon <= running.evidence.horizon and running.evidence.is_settled_to(horizon)
 
   change = try running.verdict(item, horizon)
+  counts = running.counts()
   Entry {
     at: Clock.now(),
     story: id,
     action: :change(change),
-    counts: running.counts(),
+    counts,
     judged_without: left_out,
+    leader: if change is :expire { leader.leader_of(counts, item.candidates()) } else { none },
   }
 }
 
@@ -134,7 +137,7 @@ fn admission_entry(stories: Stories, max_trials: Int) -> Entry? {
 // that it can't miss what an editor has just done.
 fn decide(edit log: Journal, choose: fn(Stories) -> Entry?) -> Bool {
   if choose(log.stories) is none { return false }
-  Entry { story: id, action, .. } = log.record(choose) else return false
+  Entry { story: id, action, .. } = log.record(current => choose(current.stories)) else return false
   if action is :change(:retire(number)) { Log.line("{id}: retired headline {number}") }
   stage = log.stories[id].stage
   if stage is not :running(_) {

@@ -9,8 +9,8 @@ const policy = Policy { max_trials: 1, wait: 10s, duration: 10m, patience: 5m }
 // Records that the publisher has accepted the story's newest shares.
 fn accept(id: Str, at: Moment = Moment.epoch()) {
   var log = Journal.new("trials")
-  _ = log.record(stories => {
-    Entry { at, story: id, action: :change(:confirm(stories[id].version, at)) }
+  _ = log.record(current => {
+    Entry { at, story: id, action: :change(:confirm(current.stories[id].version, at)) }
   })
 }
 

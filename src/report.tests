@@ -147,3 +147,58 @@ test "weights of 100 give a leader, even in a tie, and weights of 99 give none" 
     expect output_of("report fair") == fair
   })
 }
+
+test "when the headline that stayed is withdrawn, the others are weighed without it" {
+  with_journal(vote, () => {
+    expect output_of("withdraw vote 1") == ""
+    expected = """
+      vote: editor's override, headline 3 stays (not published yet)
+        judged without server 2
+        counted at 2027-01-08T09:32:03.000Z, without server 2
+        1. withdrawn  Council votes
+             100 of 4000 clicked
+        2. 0%         Tax goes up
+             156 of 8000 clicked, fair rate 1.95%
+        3. 100%       What the vote costs you
+             163 of 8000 clicked, fair rate 2.04%, leads
+
+      """
+    expect output_of("report vote") == expected
+  })
+}
+
+test "withdrawing any other headline doesn't change the choice" {
+  with_journal(vote, () => {
+    expect output_of("withdraw vote {each(2, 3)}") == ""
+    expect output_of("status").starts_with("vote: no clear difference, headline 1 stays\n")
+  })
+}
+
+test "a withdrawn winner gives way to the best retired headline, and earlier choices stand" {
+  with_journal(four_stories, () => {
+    expect output_of("withdraw fire 3") == ""
+    expected = """
+      fire: editor's override, headline 2 stays (not published yet)
+        1. retired    Incident at port
+        2. 100%       Fire at the docks
+        3. withdrawn  Docks ablaze
+      flood: editor's override, headline 1 stays
+        1. 100%       River levels rise
+        2. retired    Town floods
+        3. withdrawn  Homes under water
+      zoo: no clear difference, headline 1 stays
+        1. 100%       Panda born
+        2. 0%         It's a cub
+      fair: no clear difference, headline 1 stays
+        1. 100%       Fair opens
+        2. 0%         Rides are back
+
+      """
+    expect output_of("status") == expected
+  })
+}
+
+test "an entry that keeps a headline which isn't a candidate is damage" {
+  entry = `{"at":"2027-01-08T09:32:03Z","story":"storm","action":{"change":"expire"},"leader":3}`
+  with_journal(storm + [entry], () => { expect run_command("report storm").exit_code == 3 })
+}

@@ -119,6 +119,12 @@ pub fn Story.candidates(self) -> List<Int> {
   if contenders.is_empty() { @not_withdrawn() } else { contenders }
 }
 
+// Returns the candidates that would remain if that headline were withdrawn.
+pub fn Story.candidates_without(self, number: Int) -> List<Int> {
+  rivals = @rivals_of(number)
+  if rivals.is_empty() { @not_withdrawn().filter(other => other != number) } else { rivals }
+}
+
 fn Story.rivals_of(self, number: Int) -> List<Int> {
   claim every other: Int {
     result.has(other) == (other != number and @is_contender(other))
@@ -150,6 +156,11 @@ pub fn Story.shown(self) -> List<Int> {
   }
 }
 
+// Returns true if the trial has ended, and that headline is the one that stays.
+pub fn Story.keeps(self, number: Int) -> Bool {
+  @stage is :ended(outcome) and outcome.headline() == number
+}
+
 // A story that the publisher has never accepted may not be on the site, and could never start.
 pub fn Story.is_ready_for_slot(self) -> Bool { @stage is :queued and @confirmed_version > 0 }
 
@@ -158,8 +169,9 @@ pub fn Story.needs_publishing(self) -> Bool { @confirmed_version < @version }
 // Returns true if the page may still show something that an editor has ruled out.
 pub fn Story.is_urgent(self) -> Bool { @confirmed_version < @edited_version }
 
-// Returns the story as it is after the change.
-pub fn Story.after(self, change: Change) -> Story fails Refusal {
+// Returns the story as it is after the change. If that calls for a headline to be chosen, it's
+// `leader`, or the first candidate if `leader` isn't one.
+pub fn Story.after(self, change: Change, leader: Int? = none) -> Story fails Refusal {
   claim if succeeds { result.follows(self) }
 
   // Any headline can be withdrawn, and nothing undoes that or gives its number another text.
@@ -245,13 +257,13 @@ pub fn Story.after(self, change: Change) -> Story fails Refusal {
   }
 
   var next = match change {
-    :withdraw(number) => @after_withdrawal(number)
+    :withdraw(number) => @after_withdrawal(number, leader)
     :cancel => @after_cancellation()
     :override(number) => @after_override(number)
     :admit => @after_admission()
     :confirm(version, at) => @after_confirmation(version, at)
     :retire(number) => @after_retirement(number)
-    :expire => @after_expiry()
+    :expire => @after_expiry(leader)
   }
 
   if next.shown() != @shown() { next.version += 1 }
@@ -259,7 +271,11 @@ pub fn Story.after(self, change: Change) -> Story fails Refusal {
   next
 }
 
-fn Story.after_withdrawal(self, number: Int) -> Story {
+fn choose(candidates: [Int], leader: Int?) -> Int? {
+  if leader is some(number) and candidates.has(number) { number } else { candidates.first() }
+}
+
+fn Story.after_withdrawal(self, number: Int, leader: Int?) -> Story {
   if not @has_headline(number) { fail Refusal.no_such_headline }
 
   // An editor who leaves nothing to compare, or removes the trial's result, has decided it.
@@ -270,7 +286,7 @@ fn Story.after_withdrawal(self, number: Int) -> Story {
     others.size < 2
   }
 
-  fallback = others.first() else @not_withdrawn().first_where(other => other != number)
+  fallback = choose(@candidates_without(number), leader)
   stage: Stage = if is_decided { :ended(:overridden(fallback)) } else { @stage }
   Story { ..self, withdrawn: @withdrawn.union(Set.of([number])), stage }
 }
@@ -308,10 +324,10 @@ fn Story.after_retirement(self, number: Int) -> Story {
   Story { ..self, retired: @retired.union(Set.of([number])), stage }
 }
 
-fn Story.after_expiry(self) -> Story {
+fn Story.after_expiry(self, leader: Int?) -> Story {
   claim never panics
 
   if @stage is not :running(_) { fail Refusal.out_of_turn }
-  first = @contenders().first() else panic("a running trial has at least two contenders")
-  Story { ..self, stage: :ended(:no_clear_difference(first)) }
+  kept = choose(@contenders(), leader) else panic("a running trial has at least two contenders")
+  Story { ..self, stage: :ended(:no_clear_difference(kept)) }
 }

@@ -40,8 +40,18 @@ test "the last headline that isn't retired wins" {
   expect trial_after([:withdraw(1), :retire(3)]).stage == :ended(:winner(2))
 }
 
-test "when time is up, the editor's first contender stays" {
+test "when time is up, the leader stays, or else the editor's first contender" {
+  expect trial_after([:retire(1)]).after(:expire, leader: 3).stage
+    == :ended(:no_clear_difference(3))
   expect trial_after([:retire(1), :expire]).stage == :ended(:no_clear_difference(2))
+}
+
+test "retired headlines are candidates only when no contender is left" {
+  expect trial_after([:retire(1), :override(1)]).candidates() == [2, 3]
+  won = trial_after([:retire(1), :retire(2)])
+  expect won.candidates() == [3] and won.candidates_without(3) == [1, 2]
+  number = each(1..=3)
+  expect won.after(:withdraw(number)).candidates() == won.candidates_without(number)
 }
 
 test "an editor can choose any headline that wasn't withdrawn, at any time" {

@@ -172,6 +172,19 @@ test "the better headline wins, though a better position gives its rival more cl
   })
 }
 
+test "with no clear difference the leader is published, and after its withdrawal the next best" {
+  with_site(() => {
+    editor("submit storm fair good1 good2")
+    _ = start_worker("--wait 10s --duration 25s")
+    wait(50s)
+    expect stage("storm") == "no clear difference, headline 2 stays"
+    editor("withdraw storm 2")
+    wait(5s)
+    expect stage("storm") == "editor's override, headline 3 stays"
+    expect history("storm") == ["fair", "fair good1 good2", "good1", "good2"]
+  })
+}
+
 test "a trial waits for the server that has its clicks" {
   with_site(() => {
     editor("submit storm poor good")
