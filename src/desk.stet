@@ -2,6 +2,7 @@
 import error
 import io
 import printf
+import ./fresh
 import ./journal { Action, Count, Entry, Journal, Snapshot }
 import ./leader { FairRates }
 import ./publisher
@@ -68,21 +69,33 @@ pub fn override(folder: Path, id: Str, number: Int) {
 // Describes one story with its counts, or else all of them without.
 pub fn status(folder: Path, only: Text?) -> Text {
   var log = Journal.new(folder)
-  log.refresh()
   if only is some(id) {
+    newest = refresh_with_counts(folder, edit log, id)
     item = log.stories.get(id) else fail Refusal.no_such_story
-    return describe(log, id, item, log.snapshots.get(id)?.counts else [])
+    return describe(log, id, item, newest?.counts else [])
   }
 
+  log.refresh()
   log.stories.map((id, item) => describe(log, id, item, [])).join("")
 }
 
 // Describes one story with each headline's totals, and says which leads.
 pub fn report(folder: Path, id: Str) -> Text {
   var log = Journal.new(folder)
-  log.refresh()
+  newest = refresh_with_counts(folder, edit log, id)
   item = log.stories.get(id) else fail Refusal.no_such_story
-  heading(log, id, item) + describe_totals(item, log.snapshots.get(id))
+  heading(log, id, item) + describe_totals(item, newest)
+}
+
+// Reads the journal, and returns the story's newest counts as of the same moment.
+fn refresh_with_counts(folder: Path, edit log: Journal, id: Str) -> Snapshot? {
+  var newest: Snapshot? = none
+  _ = log.record(current => {
+    newest = fresh.read_newest(folder, current, id)
+    none
+  })
+
+  newest
 }
 
 pub fn describe_stage(stage: story.Stage) -> Text {

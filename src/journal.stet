@@ -1,18 +1,19 @@
-// The journal has a line of JSON for each thing that an editor or the worker did. It's the only
-// saved state, and it's how they hear from each other. Each reader replays it into its own stories.
+// The journal has a line of JSON for each thing that an editor or the worker did. It has every
+// decision, and it's how they hear from each other. Each reader replays it into its own stories.
 import io
 import json { Json }
 import ./story { Change, Refusal, Story }
 
 pub type Action = submit(List<Text>) | change(Change)
 
-// A verdict's entry has the counts that it rests on, and the numbers of the servers that were left
-// out of them. Older journals don't have those numbers.
+// A verdict's entry has the counts that it rests on, how far the servers had been read, and the
+// numbers of those that were left out. Older journals may have just the counts.
 pub data Entry {
   at: Moment,
   story: Text,
   action: Action,
   counts: List<Count>? = none,
+  horizon: Moment? = none,
   judged_without: List<Int>? = none,
   // The leader that this entry keeps on the page. It isn't worked out again in a replay, so that
   // the choices in older journals stand.
@@ -21,8 +22,9 @@ pub data Entry {
 
 pub data Count { headline: Int, position: Int, views: Int, clicks: Int }
 
-// A trial's counts, with when the worker took them and the servers that were left out then.
-pub data Snapshot { at: Moment, counts: List<Count>, left_out: List<Int> }
+// A trial's counts, with when the worker took them, how far it had read the servers, and those that
+// were left out then.
+pub data Snapshot { at: Moment, horizon: Moment, counts: List<Count>, left_out: List<Int> }
 
 pub Entry is Json { is_saved = true }
 
@@ -68,8 +70,14 @@ pub spec fn slots_taken(stories: Stories) -> Int { stories.count((_, item) => it
 
 pub spec fn Entry.is_admission(self) -> Bool { @action is :change(:admit) }
 
+// The horizon comes first, since a restarted worker goes over old ground at a later time.
+pub fn Snapshot.is_newer_than(self, other: Snapshot) -> Bool {
+  @horizon > other.horizon or (@horizon == other.horizon and @at > other.at)
+}
+
 fn Entry.snapshot(self) -> Snapshot? {
-  Snapshot { at: @at, counts: try @counts, left_out: @judged_without else [] }
+  horizon = @horizon else @at  // An older verdict can't have read any further than its own time.
+  Snapshot { at: @at, horizon, counts: try @counts, left_out: @judged_without else [] }
 }
 
 // Nothing is read until the first `refresh` or `record`.

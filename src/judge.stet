@@ -1,9 +1,11 @@
 // Gives slots to queued stories, passes the servers' events to the running trials, and records
-// their verdicts in the journal, where the publisher's task finds them.
+// their verdicts in the journal, where the publisher's task finds them. It also saves their counts.
+import json
 import system
 import ./desk
 import ./feed { Click, Event, Report }
-import ./journal { Entry, Journal, Stories }
+import ./fresh { FreshCounts, TrialCounts }
+import ./journal { Entry, Journal, Snapshot, Stories }
 import ./leader
 import ./ledger { Ledger }
 import ./progress { Progress }
@@ -17,6 +19,7 @@ const click_lead = feed.max_skew * 2
 pub data Policy { max_trials: Int, wait: Duration, duration: Duration, patience: Duration }
 
 pub type Judge {
+  folder: Path,
   policy: Policy,
   log: Journal,
   servers: Progress,
@@ -25,10 +28,12 @@ pub type Judge {
   early_clicks: Map<Text, List<Click>> = Map(),
   // When the last review began. A trial that has started since then may not be in `trials`.
   reviewed_at: Moment = Moment.epoch(),
+  is_failing_to_save: Bool = false,
 }
 
 pub fn Judge.new(folder: Path, policy: Policy, server_count: Size) -> Judge {
-  Judge { policy, log: Journal.new(folder), servers: Progress.new(server_count, policy.patience) }
+  servers = Progress.new(server_count, policy.patience)
+  Judge { folder, policy, log: Journal.new(folder), servers }
 }
 
 // Returns the first story submitted that's ready for a slot, if there's one free.
@@ -124,6 +129,7 @@ fn verdict_entry(
     story: id,
     action: :change(change),
     counts,
+    horizon: running.evidence.horizon,
     judged_without: left_out,
     leader: if change is :expire { leader.leader_of(counts, item.candidates()) } else { none },
   }
@@ -145,6 +151,40 @@ fn decide(edit log: Journal, choose: fn(Stories) -> Entry?) -> Bool {
   }
 
   true
+}
+
+// Saves the running trials' counts for the editors. Only the first of a run of failures is logged.
+pub fn Judge.save_counts(edit self) {
+  @update_counts_file() catch e {
+    if not replace(edit @is_failing_to_save, true) { Log.line("can't save the fresh counts: {e}") }
+    return
+  }
+
+  @is_failing_to_save = false
+}
+
+// A damaged file is replaced. One that can't be read is left, since it may have newer counts.
+fn Judge.update_counts_file(self) {
+  saved = fresh.load(@folder) catch json.Error(_) { FreshCounts {} }
+  var next = FreshCounts {}
+  for id, running in @trials {
+    if newest_counts(running, @servers, Clock.now(), saved.newest(@log, id)) is some(snapshot) {
+      next.trials[id] = TrialCounts { since: running.start, snapshot }
+    }
+  }
+
+  if next != saved { next.save(@folder) }
+}
+
+// The earlier counts stay while the trial catches up with them. They also keep their time if
+// nothing has moved, so that an editor can see that the counting is held up.
+fn newest_counts(running: Trial, servers: Progress, now: Moment, earlier: Snapshot?) -> Snapshot? {
+  if running.is_owed_clicks(servers.horizon(now)) { return earlier }
+  horizon = running.evidence.horizon
+  taken = Snapshot { at: now, horizon, counts: running.counts(), left_out: servers.left_out() }
+  shown = earlier else return taken
+  has_moved = Snapshot { ..taken, at: shown.at } != shown
+  if has_moved and horizon >= shown.horizon { taken } else { shown }
 }
 
 fn Judge.track_running_trials(edit self) {

@@ -1,4 +1,5 @@
 import io
+import sim
 import system { FakeDisk }
 import tasks
 
@@ -156,4 +157,93 @@ test "status names just the servers that were left out at a verdict, whatever co
       expect (status.cut('\n').1 else "").starts_with("{warnings}  1. ")
     }
   }
+}
+
+// Returns the clicks and views that the report has for each headline.
+fn totals() -> Text {
+  report = desk.report("trials", "storm")
+  lines = report.lines().filter(line => line.contains(" clicked"))
+  lines.map(line => copy line.cut_text(" clicked").0.trim()).join(", ")
+}
+
+fn has_line(line: Str) -> Bool { desk.report("trials", "storm").contains("  {line}\n") }
+
+fn Judge.review_and_save(edit self, reports: [(Size, Report)]) {
+  @review(reports)
+  @save_counts()
+}
+
+// Both headlines get 100 views, of which 5 and 8 are clicked.
+fn close_race(at: Moment) -> List<Event> {
+  views(1, 100, at) + views(2, 100, at) + clicks(1, 5, at) + clicks(2, 8, at)
+}
+
+test "fresh counts have only the views whose waiting period is over, and say when they were taken" {
+  sim.set_max_delay(0ms)  // The report has the exact time.
+  var judge = start_trial(["A", "B", "C"], 1)
+  at = Clock.now()
+  _ = tasks.sleep(9s)
+  judge.review_and_save([(0, :advanced(close_race(at) + close_race(at + 1s), Clock.now()))])
+  expect has_line("nothing counted")
+  _ = tasks.sleep(1s)
+  judge.review_and_save([(0, :advanced([], Clock.now()))])
+  _ = tasks.sleep(1m)
+  judge.review_and_save([(0, :stalled(1m))])
+  expect totals() == "5 of 100, 8 of 100, 0 of 0" and has_line("counted at {at + 10s}")
+  expect desk.status("trials", "storm").contains("B\n       position 1: 8 of 100 clicked\n")
+}
+
+test "the earlier counts stay while a restarted worker catches up" {
+  var judge = start_trial(["A", "B"], 1)
+  at = Clock.now()
+  _ = tasks.sleep(2m)
+  judge.review_and_save([(0, :advanced(close_race(at) + close_race(at + 1m), Clock.now()))])
+  earlier = desk.report("trials", "storm")
+  _ = tasks.sleep(1m)
+  judge = Judge.new("trials", policy, 1)
+  judge.review_and_save([])
+  judge.review_and_save([(0, :advanced(close_race(at), at + 1m))])
+  expect desk.report("trials", "storm") == earlier and totals() == "10 of 200, 16 of 200"
+  judge.review_and_save([(0, :advanced(close_race(at + 1m) + close_race(at + 2m), Clock.now()))])
+  expect totals() == "15 of 300, 24 of 300"
+}
+
+test "the earlier counts stay, and name the servers that they lack, while those catch up" {
+  sim.set_max_delay(0ms)  // The report has the exact time.
+  var judge = start_trial(["A", "B"], 3)
+  at = Clock.now()
+  _ = tasks.sleep(6m)
+  now = Clock.now()
+  judge.review_and_save([(1, :advanced(close_race(at), now)), (2, :stalled(6m)), (0, :stalled(6m))])
+  judge.review_and_save([(2, :advanced(clicks(1, 9, at), at + 1m))])
+  expect totals() == "5 of 100, 8 of 100"
+  expect has_line("counted at {now}, without server 1, without server 3")
+  judge.review_and_save([(2, :advanced([], now))])
+  expect totals() == "9 of 100, 8 of 100" and has_line("counted at {now}, without server 1")
+}
+
+// Headline 3 clearly loses to the other two.
+fn rout(at: Moment) -> List<Event> {
+  [1, 2, 3].flat_map(number => views(number, 100, at)) + clicks(1, 91, at) + clicks(2, 90, at)
+}
+
+test "a verdict's counts and fresh ones replace each other, even if the server is an hour late" {
+  var judge = start_trial(["A", "B", "C"], 1)
+  at = Clock.now()
+  _ = tasks.sleep(1h)
+  judge.review_and_save([(0, :advanced(views(1, 1, at), at + 1m))])
+  judge.review([(0, :advanced(rout(at + 1m), at + 2m))])
+  expect verdict_count() == 1 and totals() == "91 of 101, 90 of 100, 0 of 100"
+  judge.review_and_save([(0, :advanced(close_race(at + 2m), at + 3m))])
+  expect totals() == "96 of 201, 98 of 200, 0 of 100"
+}
+
+test "a new journal's trial doesn't get the counts of an old one with the same id" {
+  var judge = start_trial(["A", "B"], 1)
+  at = Clock.now()
+  _ = tasks.sleep(1m)
+  judge.review_and_save([(0, :advanced(close_race(at), Clock.now()))])
+  io.remove("trials/journal.jsonl")
+  _ = start_trial(["C", "D"], 1)
+  expect has_line("nothing counted")
 }

@@ -1,5 +1,5 @@
-// A running trial's evidence, and the verdict that it supports. None of this is saved. After a
-// restart, it's gathered again from the servers.
+// A running trial's evidence, and the verdict that it supports. Only its counts are saved. After a
+// restart, the evidence is gathered again from the servers.
 import ./compare
 import ./feed { Event }
 import ./journal { Count }
@@ -88,6 +88,12 @@ pub fn Trial.counts(self) -> List<Count> {
   counts.sorted_by(count => (count.headline, count.position))
 }
 
+// Returns true if a server that was left out is back, but still owes clicks for views that were
+// counted meanwhile.
+pub fn Trial.is_owed_clicks(self, horizon: Moment) -> Bool {
+  horizon < min(@evidence.horizon, @deadline())
+}
+
 // Returns the next change that the evidence calls for, once it's settled up to `horizon`.
 pub fn Trial.verdict(self, item: Story, horizon: Moment) -> Change? {
   proved require horizon <= @evidence.horizon and @evidence.is_settled_to(horizon)
@@ -117,11 +123,7 @@ pub fn Trial.verdict(self, item: Story, horizon: Moment) -> Change? {
 
   claim if item.stage is :running(_) and horizon >= @end + @evidence.wait { result is not none }
 
-  if item.stage is not :running(_) { return none }
-
-  // A server that was left out is back, but still owes clicks for views that were counted
-  // meanwhile.
-  if horizon < min(@evidence.horizon, @deadline()) { return none }
+  if item.stage is not :running(_) or @is_owed_clicks(horizon) { return none }
   if compare.clearest_loss(@evidence.tallies, item.contenders(), item.texts.size) is some(loss) {
     return :retire(loss.loser)
   }

@@ -14,6 +14,9 @@ import ./publisher
 // The judge looks for new stories this often, even if no server reports.
 const review_interval = 1s
 
+// Editors have to get the counts within 10 s, and a busy review can take some of that.
+const save_interval = 2s
+
 pub data Options {
   publisher: cli.Setting,  // the address of the front page's publisher
   servers: Servers,        // the address of a server that has views and clicks
@@ -97,6 +100,7 @@ fn run_tasks(folder: Path, options: Options, api: web.Client, servers: [web.Clie
 
   // The feeds can't start until it's known which trials were running before.
   decider.review([])
+  var saved_at = Clock.monotonic()
   with Needed = NeededFrom { time: decider.needed_from() } {
     // The queue is short, so that a backlog stays on the servers and not in memory.
     _ = queue.Queue<(Size, Report)>.new(servers.size).with_handle(
@@ -105,6 +109,10 @@ fn run_tasks(folder: Path, options: Options, api: web.Client, servers: [web.Clie
           batch = tasks.limit_waits(review_interval, () => queue.pop_many(reports, servers.size))
           decider.review(if take batch is :ok(heard) { heard } else { [] })
           Needed.set(decider.needed_from())
+          if Clock.monotonic() - saved_at >= save_interval {
+            decider.save_counts()
+            saved_at = Clock.monotonic()
+          }
         },
         () => tasks.each_index(servers.size, index => {
           var reader = Feed.new(index + 1, servers[index], patience)

@@ -346,3 +346,30 @@ test "whatever fails, the counts are exact and a withdrawn headline stays off th
     expect (history("a").last(), history("b").last()) == ("good1", "poor")
   })
 }
+
+// Returns how many of the first headline's views are in a story's report.
+fn reported_views(id: Str) -> Int {
+  report = run_command("report {id}").stdout
+  line = report.lines().first_where(line => line.contains(" clicked")) else return 0
+  line.words().get(2)?.to_int() else panic("the line has a count")
+}
+
+test "editors get the counts within 10 s, even while the publisher hangs, and after a power cut" {
+  with_site(() => {
+    editor("submit storm good1 good2")
+    _ = start_worker("--wait 10s")
+    wait(25s)
+    set_peer("publisher", :stall)
+    editor("submit vote good1 good2")
+    for _ in 0..20 {
+      due = 6 * (Clock.now() - trial_start("storm") - 10s).seconds()
+      expect due - 6 * 10 <= reported_views("storm") <= due + 6
+      wait(1s)
+    }
+
+    earlier = reported_views("storm")
+    main_host().power_loss()
+    main_host().start()
+    expect reported_views("storm") >= earlier
+  })
+}
