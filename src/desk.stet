@@ -11,8 +11,27 @@ import ./story { Refusal, Story }
 fn record(folder: Path, id: Str, action: Action) {
   var log = Journal.new(folder)
   _ = log.record(current => {
-    Entry { at: Clock.now(), story: id, action, leader: successor(current, id, action) }
+    final = if ends_trial(current, id, action) {
+      fresh.read_newest(folder, current, id)
+    } else {
+      none
+    }
+
+    Entry {
+      at: Clock.now(),
+      story: id,
+      action,
+      leader: successor(current, id, action),
+      fresh: final,
+    }
   })
+}
+
+fn ends_trial(log: Journal, id: Str, action: Action) -> Bool {
+  :change(change) = action else return false
+  item = log.stories.get(id) else return false
+  next = item.after(change) catch _ { return false }  // The journal gives the refusal.
+  item.stage is :running(_) and next.stage is :ended(_)
 }
 
 // Returns the leader of the remaining candidates, if this withdraws the headline that stays.

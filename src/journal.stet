@@ -18,6 +18,8 @@ pub data Entry {
   // The leader that this entry keeps on the page. It isn't worked out again in a replay, so that
   // the choices in older journals stand.
   leader: Int? = none,
+  // The fresh counts that this entry keeps, if it has none of its own or they're newer.
+  fresh: Snapshot? = none,
 }
 
 pub data Count { headline: Int, position: Int, views: Int, clicks: Int }
@@ -76,6 +78,7 @@ pub fn Snapshot.is_newer_than(self, other: Snapshot) -> Bool {
 }
 
 fn Entry.snapshot(self) -> Snapshot? {
+  if @fresh is some(kept) { return kept }
   horizon = @horizon else @at  // An older verdict can't have read any further than its own time.
   Snapshot { at: @at, horizon, counts: try @counts, left_out: @judged_without else [] }
 }

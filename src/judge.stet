@@ -9,7 +9,6 @@ import ./journal { Entry, Journal, Snapshot, Stories }
 import ./leader
 import ./ledger { Ledger }
 import ./progress { Progress }
-import ./story { Story }
 import ./trial { Trial }
 
 // A click may be stamped this long before its view, if the view's server is ahead and its own is
@@ -101,29 +100,36 @@ pub fn Judge.review(edit self, reports: [(Size, Report)]) {
 
   horizon = @servers.horizon(Clock.now())
   left_out = @servers.left_out()
+  folder = @folder
   for id, edit running in @trials {
     running.settle(horizon)
     while decide(
       edit @log,
-      stories => verdict_entry(id, stories[id], running, horizon, left_out),
+      current => verdict_entry(folder, current, id, running, horizon, left_out),
     ) {}
   }
 
   max_trials = @policy.max_trials
-  while decide(edit @log, stories => admission_entry(stories, max_trials)) {}
+  while decide(edit @log, current => admission_entry(current.stories, max_trials)) {}
 }
 
 fn verdict_entry(
+  folder: Path,
+  log: Journal,
   id: Str,
-  item: Story,
   running: Trial,
   horizon: Moment,
   left_out: List<Int>,
 ) -> Entry? {
   proved require horizon <= running.evidence.horizon and running.evidence.is_settled_to(horizon)
 
+  item = log.stories[id]
   change = try running.verdict(item, horizon)
   counts = running.counts()
+
+  // A restarted worker may retire a headline before it has read as far as the earlier counts.
+  earlier = if change is :retire(_) { fresh.read_newest(folder, log, id) } else { none }
+  is_catching_up = earlier is some(shown) and shown.horizon > running.evidence.horizon
   Entry {
     at: Clock.now(),
     story: id,
@@ -132,6 +138,7 @@ fn verdict_entry(
     horizon: running.evidence.horizon,
     judged_without: left_out,
     leader: if change is :expire { leader.leader_of(counts, item.candidates()) } else { none },
+    fresh: if is_catching_up { earlier } else { none },
   }
 }
 
@@ -141,9 +148,9 @@ fn admission_entry(stories: Stories, max_trials: Int) -> Entry? {
 
 // Records the entry that `choose` returns, if any. It's asked again while the journal is locked, so
 // that it can't miss what an editor has just done.
-fn decide(edit log: Journal, choose: fn(Stories) -> Entry?) -> Bool {
-  if choose(log.stories) is none { return false }
-  Entry { story: id, action, .. } = log.record(current => choose(current.stories)) else return false
+fn decide(edit log: Journal, choose: fn(Journal) -> Entry?) -> Bool {
+  if choose(log) is none { return false }
+  Entry { story: id, action, .. } = log.record(choose) else return false
   if action is :change(:retire(number)) { Log.line("{id}: retired headline {number}") }
   stage = log.stories[id].stage
   if stage is not :running(_) {

@@ -247,3 +247,60 @@ test "a new journal's trial doesn't get the counts of an old one with the same i
   _ = start_trial(["C", "D"], 1)
   expect has_line("nothing counted")
 }
+
+// Returns a judge that has saved the counts of a close race.
+fn count_close_race() -> Judge {
+  var judge = start_trial(["A", "B", "C"], 1)
+  at = Clock.now()
+  _ = tasks.sleep(1m)
+  events = close_race(at) + views(3, 100, at) + clicks(3, 9, at)
+  judge.review_and_save([(0, :advanced(events, Clock.now()))])
+  judge
+}
+
+type Ending = override | withdrawals | cancel
+
+fn end_trial(ending: Ending) {
+  match ending {
+    :override => desk.override("trials", "storm", 1)
+    :withdrawals => for number in 2..=3 { desk.withdraw("trials", "storm", number) }
+    :cancel => desk.cancel("trials", "storm")
+  }
+}
+
+test "a trial that an editor ends keeps its newest counts for good" {
+  var judge = count_close_race()
+  at = Clock.now()
+  _ = tasks.sleep(1m)
+
+  // The worker saves once more before it hears of the ending.
+  judge.review([(0, :advanced(close_race(at), Clock.now()))])
+  end_trial(each(Ending.all))
+  ended = desk.report("trials", "storm")
+  judge.save_counts()
+  expect totals() == "5 of 100, 8 of 100, 9 of 100"
+  judge.review_and_save([])
+  expect fresh.load("trials").trials.is_empty() and desk.report("trials", "storm") == ended
+}
+
+test "withdrawing an editor's choice leaves the leader by the counts that were kept" {
+  _ = count_close_race()
+  desk.override("trials", "storm", 1)
+  io.remove("trials/counts.json")
+  desk.withdraw("trials", "storm", 1)
+  expect has_line("3. 100%       C") and has_line("9 of 100 clicked, fair rate 9.00%, leads")
+}
+
+test "the earlier counts stay even if a restarted worker gives a verdict as it catches up" {
+  headlines: List<Text> = if each(true, false) { ["A", "B"] } else { ["A", "B", "C"] }
+  var judge = start_trial(headlines, 1)
+  at = Clock.now()
+  _ = tasks.sleep(2m)
+  first = views(1, 100, at) + views(2, 100, at) + clicks(1, 90, at)
+  second = views(1, 100, at + 1m) + views(2, 100, at + 1m) + clicks(2, 80, at + 1m)
+  judge.review_and_save([(0, :advanced(first + second, Clock.now()))])
+  judge = Judge.new("trials", policy, 1)
+  judge.review_and_save([(0, :advanced(first, at + 1m))])
+  judge.review_and_save([])
+  expect has_line("2. retired    B") and totals().starts_with("90 of 200, 80 of 200")
+}
