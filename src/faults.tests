@@ -27,10 +27,10 @@ fn supervise(edit worker: HostProcess, time: Duration) {
   }
 }
 
-fn cut_power_and_restart() {
+fn cut_power_and_restart(options: Str = "") {
   main_host().power_loss()
   main_host().start()
-  _ = start_worker()
+  _ = start_worker(options)
 }
 
 fn updates_sent(since: Checkpoint) -> List<Update> {
@@ -132,5 +132,37 @@ test "whatever fails, the publisher's pace is kept, and it ends up with the newe
     expect Peers.on_page("b") == "good poor fair"
     calls = since.outgoing_calls("POST /shares")
     for index in 1..calls.size { expect calls[index].at - calls[index - 1].at >= 2000 }
+  })
+}
+
+// Returns how many views `status` has for the story.
+fn views_counted() -> Int {
+  status = run_command("status storm").stdout
+  status.lines().filter_map(line => line.words().get(4)?.to_int()).sum()
+}
+
+test "whatever fails, counts that were shown aren't lost, unless an editor's command says so" {
+  set_time_limit(120s)
+  with_site(() => {
+    editor("submit storm good1 good2")
+    first = start_worker("--wait 1s")
+    wait(9.5s)
+    first.signal(:kill)
+    shown = views_counted()
+    expect shown > 0
+
+    // The editor acts as the restarted worker makes its first save.
+    result = simulate(() => {
+      _ = start_worker("--wait 1s")
+      wait(2s)
+      result = run_command("override storm 2")
+      wait(2.5s)
+      result
+    })
+
+    cut_power_and_restart("--wait 1s")
+    wait(5s)
+    if result.exit_code == 0 { expect Peers.on_page("storm") == "good2" }
+    expect views_counted() >= shown or result.stderr.contains("can't read the fresh counts")
   })
 }

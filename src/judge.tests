@@ -304,3 +304,75 @@ test "the earlier counts stay even if a restarted worker gives a verdict as it c
   judge.review_and_save([])
   expect has_line("2. retired    B") and totals().starts_with("90 of 200, 80 of 200")
 }
+
+test "a damaged file of counts gives way to the last verdict's, and is replaced" {
+  var judge = start_trial(["A", "B", "C"], 1)
+  at = Clock.now()
+  _ = tasks.sleep(2m)
+  judge.review([(0, :advanced(rout(at), at + 1m))])
+  judge.review_and_save([(0, :advanced(close_race(at + 1m), at + 2m))])
+  io.save("trials/counts.json", each("", "nonsense", `{"trials":{"storm":{}}}`))
+  expect totals() == "91 of 100, 90 of 100, 0 of 100"
+  if each(true, false) {
+    judge.save_counts()
+    expect totals() == "96 of 200, 98 of 200, 0 of 100"
+  } else {
+    end_trial(each(Ending.all))
+    expect totals() == "91 of 100, 90 of 100, 0 of 100"
+  }
+}
+
+type Number = Int where 1 <= it <= 4
+type Clicks = Int where 0 <= it <= 60
+
+type Turn =
+  | traffic([Clicks; 4])
+  | time_up
+  | restart
+  | lose_file
+  | withdraw(Number)
+  | withdraw_kept
+  | override(Number)
+
+// Returns the number of the headline whose two lines in the report have that text.
+fn headline_with(text: Str) -> Int? {
+  report = desk.report("trials", "storm")
+  index = try report.lines()[2..].find_where(line => line.contains(text))
+  1 + if report.contains("nothing counted") { index } else { index / 2 }
+}
+
+test "whatever happens, the program keeps the report's leader, and only an editor changes that" (
+  turns: List<Turn>,
+) {
+  var judge = start_trial(["A", "B", "C", "D"], 1), history = List<(Size, Report)>()
+  for turn in turns {
+    (at, before, counted) = (Clock.now(), headline_with(". 100%"), totals())
+    var events = List<Event>()
+    match turn {
+      :traffic(clicked) => for index, count in clicked {
+        events.append(views(index + 1, 100, at) + clicks(index + 1, count, at))
+      }
+      :time_up => _ = tasks.sleep(policy.duration)
+      :restart => {
+        judge = Judge.new("trials", policy, 1)
+        for page in history {
+          judge.review_and_save([page])
+          expect totals() == counted
+        }
+      }
+      :lose_file => io.remove("trials/counts.json")
+      :withdraw(number) => desk.withdraw("trials", "storm", number)
+      :withdraw_kept => if before is some(number) { desk.withdraw("trials", "storm", number) }
+      :override(number) => desk.override("trials", "storm", number) catch :was_withdrawn {}
+    }
+
+    _ = tasks.sleep(policy.wait)
+    history.push((0, :advanced(events, Clock.now())))
+    judge.review_and_save(history.last_items(1))
+    if before is not none or turn is not :traffic(_) { expect totals() == counted }
+    kept = headline_with(". 100%")
+    if kept == before or turn is :override(_) { continue }
+    if before is some(number) { expect judge.log.stories["storm"].withdrawn.has(number) }
+    expect kept == (headline_with(", leads") else judge.log.stories["storm"].candidates().first())
+  }
+}

@@ -373,3 +373,17 @@ test "editors get the counts within 10 s, even while the publisher hangs, and af
     expect reported_views("storm") >= earlier
   })
 }
+
+test "if the counts can't be saved or read, an editor's decision is still made and published" {
+  with_site(() => {
+    editor("submit storm good1 good2")
+    write_file("trials/counts.json/in the way", "")
+    process = start_worker("--wait 10s")
+    wait(30s)
+    expect run_command("report storm").stdout.contains("nothing counted")
+    editor(each("override storm 2", "withdraw storm 1"))
+    wait(5s)
+    expect Peers.on_page("storm") == "good2"
+    expect process.stderr().count("can't save the fresh counts") == 1
+  })
+}
