@@ -29,6 +29,8 @@ pub fn FreshCounts.save(self, folder: Path) { io.save(path_in(folder), json.enco
 
 // Returns a story's newest counts. Once its trial has ended, those are the journal's.
 pub fn FreshCounts.newest(self, log: Journal, id: Str) -> Snapshot? {
+  claim if log.stories.get(id)?.stage is some(:ended(_)) { result == log.snapshots.get(id) }
+
   if @trials.get(id) is some(saved) and log.stories.get(id)?.stage == :running(saved.since) {
     recorded = log.snapshots.get(id) else return saved.snapshot
     if saved.snapshot.is_newer_than(recorded) { return saved.snapshot }

@@ -186,6 +186,14 @@ fn Judge.update_counts_file(self) {
 // The earlier counts stay while the trial catches up with them. They also keep their time if
 // nothing has moved, so that an editor can see that the counting is held up.
 fn newest_counts(running: Trial, servers: Progress, now: Moment, earlier: Snapshot?) -> Snapshot? {
+  // The counts never go back to an earlier point, and new ones lack no click that's on its way.
+  claim if earlier is some(shown) { result is some(next) and next.horizon >= shown.horizon }
+  claim result == earlier or every id: Text {
+    visit = running.evidence.visit(id)
+    not visit.is_counted
+      or (visit.view is some(view) and servers.is_read_to(view.at + running.evidence.wait))
+  }
+
   if running.is_owed_clicks(servers.horizon(now)) { return earlier }
   horizon = running.evidence.horizon
   taken = Snapshot { at: now, horizon, counts: running.counts(), left_out: servers.left_out() }

@@ -15,7 +15,37 @@ data Weight { position: Int, views: Int }
 // The counts that have at least one view.
 type Seen = Map<Placement, Count>
 
+spec fn has_lower_rate(own: Count, other: Count) -> Bool {
+  own.clicks * other.views < other.clicks * own.views
+}
+
+// The rival has the higher click rate in every position where both were seen.
+pub spec fn is_outdone(counts: [Count], headline: Int, rival: Int) -> Bool {
+  every own in counts {
+    every other in counts {
+      if own.headline == headline
+          and other.headline == rival
+          and own.position == other.position
+          and own.views > 0
+          and other.views > 0 {
+        has_lower_rate(own, other)
+      }
+    }
+  }
+}
+
+spec fn comes_from(seen: Seen, counts: [Count]) -> Bool {
+  every placement, count in seen {
+    counts.has(count)
+      and count.views > 0
+      and count.headline == placement.headline
+      and count.position == placement.position
+  }
+}
+
 fn seen_in(counts: [Count]) -> Seen {
+  claim comes_from(result, counts)
+
   var seen: Seen = Map()
   for count in counts {
     if count.views > 0 {
@@ -28,12 +58,19 @@ fn seen_in(counts: [Count]) -> Seen {
 
 // Returns the fewest views that any candidate has in that position.
 fn weight_at(seen: Seen, candidates: [Int], position: Int) -> Int {
+  claim every headline in candidates {
+    result <= (seen.get(Placement { headline, position })?.views else 0)
+  }
+
   views = candidates.map(headline => seen.get(Placement { headline, position })?.views else 0)
   views.min() else panic("there are candidates")
 }
 
 // Returns the positions that have weight.
 fn weights_of(seen: Seen, candidates: [Int]) -> List<Weight> {
+  claim every weight in result { weight.views > 0 }
+  claim every headline in candidates { was_seen_in_all(seen, headline, result) }
+
   var weights = List<Weight>()
   for placement, _ in seen {
     if placement.headline != candidates[0] { continue }
@@ -46,19 +83,103 @@ fn weights_of(seen: Seen, candidates: [Int]) -> List<Weight> {
 
 // Returns a number that makes every click rate whole when it's multiplied by it.
 fn common_denominator(seen: Seen) -> Integer {
-  var product = Integer.from_int(1)
-  for views in Set.of(seen.map((_, count) => count.views)) { product = product.mul_int(views) }
+  proved require every _, count in seen { count.views > 0 }
+  claim result.value() > 0 and every _, count in seen { result.value() % count.views == 0 }
+
+  var product = Integer.from_int(1), factors = Set<Int>()
+  for _, count in seen {
+    invariant product.value() > 0
+      and every factor in factors { factor > 0 and product.value() % factor == 0 }
+
+    if not factors.add(count.views) { continue }
+    prove every factor in factors { product.value() * count.views % factor == 0 } by {
+      divides_product(factor, product.value(), count.views)
+    }
+
+    product = product.mul_int(count.views)
+  }
+
   product
 }
 
+proof fn divides_product(factor: Int, a: Int, b: Int) {
+  require factor > 0, a > 0, b > 0, a % factor == 0 or b == factor
+  claim a * b % factor == 0
+
+  big.division_is_unique(a * b, factor, if b == factor { a } else { a / factor * b }, 0)
+}
+
 fn scaled_rate(count: Count, denominator: Integer) -> Integer {
+  proved require count.views > 0 and denominator.value() > 0
+  claim result.value() == denominator.value() / count.views * count.clicks
+
   share = denominator.div_rem_floor(Integer.from_int(count.views)) else panic("it was seen")
+  proof big.division_is_unique(
+    denominator.value(),
+    count.views,
+    share.quotient.value(),
+    share.remainder.value(),
+  )
   share.quotient.mul_int(count.clicks)
 }
 
+spec fn weighted_sum(seen: Seen, headline: Int, weights: [Weight], denominator: Int) -> Int {
+  weight = weights.last() else return 0
+  earlier = weighted_sum(seen, headline, weights[..weights.size - 1], denominator)
+  count = seen.get(Placement { headline, position: weight.position }) else return earlier
+  if count.views <= 0 { return earlier }
+  earlier + denominator / count.views * count.clicks * weight.views
+}
+
+spec fn was_seen_in_all(seen: Seen, headline: Int, weights: [Weight]) -> Bool {
+  every weight in weights { seen.has(Placement { headline, position: weight.position }) }
+}
+
+proof fn lower_rate_earns_less(own: Count, other: Count, weight: Int, denominator: Int) {
+  require own.views > 0, other.views > 0, weight > 0, denominator > 0
+  require denominator % own.views == 0, denominator % other.views == 0, has_lower_rate(own, other)
+  claim denominator / own.views * own.clicks * weight
+    < denominator / other.views * other.clicks * weight
+
+  (a, b, both) = (denominator / own.views, denominator / other.views, own.views * other.views)
+  prove a * own.views == denominator and b * other.views == denominator
+  prove a * own.clicks * both == denominator * (own.clicks * other.views)
+  prove b * other.clicks * both == denominator * (other.clicks * own.views)
+  prove a * own.clicks < b * other.clicks
+}
+
+proof fn outdone_earns_less(
+  counts: [Count],
+  seen: Seen,
+  headline: Int,
+  rival: Int,
+  weights: [Weight],
+  denominator: Int,
+) {
+  require comes_from(seen, counts), is_outdone(counts, headline, rival)
+  require was_seen_in_all(seen, headline, weights), was_seen_in_all(seen, rival, weights)
+  require weights.size > 0, every weight in weights { weight.views > 0 }
+  require denominator > 0, every _, count in seen { denominator % count.views == 0 }
+  claim weighted_sum(seen, headline, weights, denominator)
+    < weighted_sum(seen, rival, weights, denominator)
+
+  Weight { position, views } = weights[weights.size - 1]
+  own = seen[Placement { headline, position }]
+  other = seen[Placement { headline: rival, position }]
+  lower_rate_earns_less(own, other, views, denominator)
+  if weights.size > 1 {
+    outdone_earns_less(counts, seen, headline, rival, weights[..weights.size - 1], denominator)
+  }
+}
+
 fn points_of(seen: Seen, headline: Int, weights: [Weight], denominator: Integer) -> Integer {
+  proved require denominator.value() > 0 and every _, count in seen { count.views > 0 }
+  claim result.value() == weighted_sum(seen, headline, weights, denominator.value())
+
   var points = Integer.from_int(0)
-  for weight in weights {
+  for index, weight in weights {
+    invariant points.value() == weighted_sum(seen, headline, weights[..index], denominator.value())
+
     count = seen[Placement { headline, position: weight.position }]
     points = points.add(scaled_rate(count, denominator).mul_int(weight.views))
   }
@@ -66,8 +187,21 @@ fn points_of(seen: Seen, headline: Int, weights: [Weight], denominator: Integer)
   points
 }
 
+spec fn is_fair(counts: [Count], scores: [Score]) -> Bool {
+  every own in scores {
+    every other in scores {
+      if is_outdone(counts, own.headline, other.headline) {
+        own.points.value() < other.points.value()
+      }
+    }
+  }
+}
+
 // Returns none if there's too little to compare.
 pub fn fair_rates(counts: [Count], candidates: [Int]) -> FairRates? {
+  claim if result is some(rates) { rates.scores.map(score => score.headline) == candidates }
+  claim if result is some(rates) { is_fair(counts, rates.scores) }
+
   if candidates.size < 2 { return none }
   seen = seen_in(counts)
   weights = weights_of(seen, candidates)
@@ -79,13 +213,35 @@ pub fn fair_rates(counts: [Count], candidates: [Int]) -> FairRates? {
     Score { headline, points: points_of(seen, headline, weights, denominator) }
   })
 
+  prove every own in scores {
+    every other in scores {
+      if is_outdone(counts, own.headline, other.headline) {
+        own.points.value() < other.points.value()
+      }
+    }
+  } by {
+    outdone_earns_less(counts, seen, own.headline, other.headline, weights, denominator.value())
+  }
+
   FairRates { scores, scale: denominator.mul(Integer.from_i128(total_weight)) }
 }
 
 // The highest rate leads, and a tie goes to the lowest number.
+spec fn leads(top: Score, scores: [Score]) -> Bool {
+  every other in scores {
+    other.points.value() < top.points.value()
+      or (other.points.value() == top.points.value() and other.headline >= top.headline)
+  }
+}
+
 pub fn FairRates.leader(self) -> Int {
+  claim any top in @scores { top.headline == result and leads(top, @scores) }
+
   var best = 0
   for index, score in @scores {
+    invariant (index == 0 and best == 0)
+      or (0 <= best < index and leads(@scores[best], @scores[..index]))
+
     order = score.points.compare(@scores[best].points)
     if order > 0 or (order == 0 and score.headline < @scores[best].headline) { best = index }
   }
@@ -102,5 +258,10 @@ pub fn FairRates.percentage(self, headline: Int) -> Text? {
 }
 
 pub fn leader_of(counts: [Count], candidates: [Int]) -> Int? {
+  // A candidate never leads if another is better in every position where both were seen.
+  claim if result is some(number) {
+    candidates.has(number) and every rival in candidates { not is_outdone(counts, number, rival) }
+  }
+
   fair_rates(counts, candidates)?.leader()
 }

@@ -5,6 +5,7 @@ import web
 import ./desk
 import ./feed
 import ./journal
+import ./leader
 import ./publisher
 import ./story
 import ./worker
@@ -56,6 +57,27 @@ fn run(folder: Path, command: Command) {
   claim before journal.Journal.append(_, _, entry) {
     if command is :run(_) {
       entry.action is not :change(:override(_) | :withdraw(_) | :cancel)
+    }
+  }
+
+  // With no clear difference, the entry names the leader by the counts that it keeps.
+  claim before journal.Journal.append(recorded, _, entry) {
+    if entry.action is :change(:expire) {
+      entry.fresh is none
+        and entry.counts is some(counts)
+        and recorded.stories.get(entry.story) is some(item)
+        and entry.leader == leader.leader_of(counts, item.candidates())
+    }
+  }
+
+  // Withdrawing the headline that stays leaves the counts alone, and names the leader of the rest.
+  claim before journal.Journal.append(recorded, _, entry) {
+    if entry.action is :change(:withdraw(number))
+        and recorded.stories.get(entry.story) is some(item)
+        and item.keeps(number)
+        and recorded.snapshots.get(entry.story) is some(kept) {
+      entry.fresh is none
+        and entry.leader == leader.leader_of(kept.counts, item.candidates_without(number))
     }
   }
 

@@ -80,6 +80,14 @@ pub spec fn Story.is_contender(self, number: Int) -> Bool {
   1 <= number <= @texts.size and not @withdrawn.has(number) and not @retired.has(number)
 }
 
+// It's a contender, or else there are none and it isn't withdrawn.
+pub spec fn Story.is_candidate(self, number: Int) -> Bool {
+  @is_contender(number)
+    or (1 <= number <= @texts.size
+      and not @withdrawn.has(number)
+      and every other: Int { not @is_contender(other) })
+}
+
 // Nothing that had been decided about the story has been undone.
 pub spec fn Story.follows(self, earlier: Story) -> Bool {
   @texts == earlier.texts
@@ -115,6 +123,8 @@ pub fn Story.contenders(self) -> List<Int> {
 
 // Returns the headlines that the program may choose to keep, lowest number first.
 pub fn Story.candidates(self) -> List<Int> {
+  claim every number: Int { result.has(number) == @is_candidate(number) }
+
   contenders = @contenders()
   if contenders.is_empty() { @not_withdrawn() } else { contenders }
 }
@@ -243,6 +253,14 @@ pub fn Story.after(self, change: Change, leader: Int? = none) -> Story fails Ref
         and every number: Int { result.is_contender(number) == (number == kept) }
       :no_clear_difference(kept) => change is :expire and result.is_contender(kept)
       :overridden(_) => change is :withdraw(_) | :cancel | :override(_)
+    }
+  }
+
+  // When a headline has to be chosen, it's a candidate, and it's the leader if that's one.
+  claim if succeeds and (change is :expire or (change is :withdraw(gone) and @keeps(gone))) {
+    every number: Int {
+      (not result.keeps(number) or result.is_candidate(number))
+        and (leader != number or not result.is_candidate(number) or result.keeps(number))
     }
   }
 
