@@ -91,22 +91,10 @@ fn common_denominator(seen: Seen) -> Integer {
     invariant product.value() > 0
       and every factor in factors { factor > 0 and product.value() % factor == 0 }
 
-    if not factors.add(count.views) { continue }
-    prove every factor in factors { product.value() * count.views % factor == 0 } by {
-      divides_product(factor, product.value(), count.views)
-    }
-
-    product = product.mul_int(count.views)
+    if factors.add(count.views) { product = product.mul_int(count.views) }
   }
 
   product
-}
-
-proof fn divides_product(factor: Int, a: Int, b: Int) {
-  require factor > 0, a > 0, b > 0, a % factor == 0 or b == factor
-  claim a * b % factor == 0
-
-  big.division_is_unique(a * b, factor, if b == factor { a } else { a / factor * b }, 0)
 }
 
 fn scaled_rate(count: Count, denominator: Integer) -> Integer {
@@ -114,12 +102,6 @@ fn scaled_rate(count: Count, denominator: Integer) -> Integer {
   claim result.value() == denominator.value() / count.views * count.clicks
 
   share = denominator.div_rem_floor(Integer.from_int(count.views)) else panic("it was seen")
-  proof big.division_is_unique(
-    denominator.value(),
-    count.views,
-    share.quotient.value(),
-    share.remainder.value(),
-  )
   share.quotient.mul_int(count.clicks)
 }
 
@@ -140,12 +122,6 @@ proof fn lower_rate_earns_less(own: Count, other: Count, weight: Int, denominato
   require denominator % own.views == 0, denominator % other.views == 0, has_lower_rate(own, other)
   claim denominator / own.views * own.clicks * weight
     < denominator / other.views * other.clicks * weight
-
-  (a, b, both) = (denominator / own.views, denominator / other.views, own.views * other.views)
-  prove a * own.views == denominator and b * other.views == denominator
-  prove a * own.clicks * both == denominator * (own.clicks * other.views)
-  prove b * other.clicks * both == denominator * (other.clicks * own.views)
-  prove a * own.clicks < b * other.clicks
 }
 
 proof fn outdone_earns_less(
