@@ -12,7 +12,7 @@ it's sent, and this trial takes about half a minute there.
     out/headlines submit storm "Severe weather may affect the region's schools" "No school today"
     out/headlines run --wait 3s --publisher http://127.0.0.1:8700 \
       --server http://127.0.0.1:8700/east --server http://127.0.0.1:8700/west &
-    sleep 30; out/headlines status storm
+    sleep 30; out/headlines report storm
     out/headlines withdraw storm 2
 
 | Command | What it does |
@@ -21,7 +21,8 @@ it's sent, and this trial takes about half a minute there.
 | `withdraw STORY NUMBER` | Takes a headline out. Once this succeeds, it's never sent again |
 | `cancel STORY` | Withdraws all of a story's headlines in one step, at any stage |
 | `override STORY NUMBER` | Ends the trial with that headline, or replaces its result |
-| `status [STORY]` | Shows every story, or one with the counts as of its last verdict |
+| `status [STORY]` | Shows every story, or one with its newest counts in each position |
+| `report STORY` | Shows each headline's totals, the fair rates and the leader |
 | `run` | Runs the worker. Stop it with any signal, and the next run carries on |
 
 All of them share a journal in the folder `--dir`, which is trials/ by default. The exit code is 1
@@ -48,6 +49,30 @@ any of a story's verdicts (a retirement, a win or no clear difference), `status`
 A server that answers but runs late is waited for, however late it is. The log says `server 2 is
 behind` when its `until` is more than `--patience` behind the worker's clock without `more`, and
 `server 2 has caught up` when it's next within that.
+
+## The leader
+    storm: running since 2027-01-08T09:00:03.000Z
+      counted at 2027-01-08T09:10:00.000Z
+      1. 50%        Storm closes schools
+           470 of 10000 clicked, fair rate 3.50%
+      2. 50%        No school today
+           330 of 10000 clicked, fair rate 4.50%, leads
+      3. retired    Weather update
+           50 of 5000 clicked
+
+The *candidates* are the headlines that are neither withdrawn nor retired, or if there are none, the
+retired ones that aren't withdrawn. A position's *weight* is the fewest views that any candidate has
+there, and a candidate's *fair rate* is the weighted average of its click rates. The highest leads,
+and an exact tie goes to the lowest number. That takes two candidates, and weights that total 100.
+
+The leader stays if there's no clear difference, or if the headline that stayed is withdrawn. With
+no leader, the first candidate does. Choices that were made before there were leaders stand.
+
+About every 2 s, the worker replaces counts.json, beside the journal, with the running trials'
+counts. "counted at" says when it took them, and ends with ", without server N" for each server that
+was left out. The earlier counts stay while a restarted worker or a returning server catches up.
+However a trial ends, its newest counts go into the journal for good. If counts.json can't be read,
+the command says so and goes on with the last verdict's counts.
 
 ## What the site provides
 **Each server** answers `GET /events?from=TIME`, where times are milliseconds since 1970:
@@ -83,6 +108,8 @@ list of shares.
   can then reach the page after `withdraw` or `cancel` succeeds, until the next version replaces it.
 - **The servers' stamps are believed.** A clock that's ahead can put up to a minute of views from
   before the split, all of one headline, into the trial.
+- **An older build can't read the newer entries,** and calls the journal damaged. Upgrade the worker
+  and the editors' command together.
 
 ## What's proved
 The numbers are those of the rules in NOTES.md. Each proof is about one run of the program.
@@ -127,6 +154,20 @@ The numbers are those of the rules in NOTES.md. Each proof is about one run of t
     for. Each view that it rests on has had its waiting period on all the others. No later entry
     takes a server off a story's list. Writing and replaying the entries, and that `status` prints
     the list, are only tested, as are the log's lines about late servers.
+11. **The leader.** The leader is a candidate, and no other has a higher click rate in every position
+    where both were seen. The weights, the printed rates, and that there's a leader whenever there
+    should be, are only tested.
+12. **Choices stand.** Once a trial has ended, only an override, a `cancel` or the withdrawal of the
+    headline that stays changes it, and the worker records none of those. That a journal gives the
+    same choices when it's replayed, even an older one, is only tested.
+13. **Keeping the leader.** An entry for no clear difference names the leader by its own counts. One
+    that withdraws the headline that stayed names the leader by the journal's counts. The story then
+    keeps that headline if it's a candidate. Finding the candidates that a withdrawal leaves, and
+    that `report` shows those same counts, are only tested.
+
+The counts that the worker takes for editors have only views that have had their waiting period on
+every server that's waited for. Saving and reading them, the 10 s within which editors get them, and
+keeping them when a trial ends, are only tested.
 
 Recovery is only tested. Simulations kill the worker and the commands, cut the power, and fail the
 disk and the network, mostly with one fault at a time. They check that the counts come out exact,
@@ -139,6 +180,7 @@ The journal is checked at run time. Each entry has to be one that its story acce
 written and when it's read.
 
 ## Size
-test/load.py, with 20 servers and 8 million views that each came twice, took 17 s of CPU and 1.3 GB,
+test/load.py, with 20 servers and 8 million views that each came twice, took 13 s of CPU and 1.3 GB,
 since a trial remembers its views' ids until it ends. The journal is never trimmed, and with 50,000
-stories in it a command took 0.7 s.
+stories in it a command took 0.7 s. In test/report.py, `report` took 2 s for four headlines in
+200,000 positions.
