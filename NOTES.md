@@ -1,10 +1,10 @@
 # Notes
 
 ## Open questions
-1. **Should a restarted worker hold its verdicts until it has caught up?** Retirements and wins are
-   to be unchanged, so it may still give one on the part of the trial that it has read again. The
-   earlier, fuller counts then stay, for good if it's a win, and may not bear the verdict out. The
-   alternative is to wait, as for a returning server.
+1. **May `reword` give a withdrawn headline's words to another headline?** The ticket refuses only
+   the words of headlines that could still go on the page. But this would send a withdrawn headline
+   out again under another number, against rule 3, so it's refused. The cost is that a
+   headline that was withdrawn by mistake can't be brought back word for word.
 
 ## Rules that must always hold
 The owner has accepted the limits on these that README.md lists.
@@ -26,6 +26,8 @@ The owner has accepted the limits on these that README.md lists.
     counts, a restart or an upgrade.
 13. Whenever the program chooses a headline to keep, it's the leader, if there is one, by the counts
     that `report` then shows.
+14. Rewording changes only a headline's words: never its counts, the shares or the trial's result.
+15. The page ends up with the newest words, even after a crash.
 
 ## Other rules
 - Editors use the command on the worker's machine.
@@ -35,16 +37,21 @@ The owner has accepted the limits on these that README.md lists.
   publisher has accepted some version of its shares, and of those stories, the one submitted first
   goes first. One that's passed over keeps its place. A slot that an older journal gave stands.
 - A trial's views count from when the publisher accepts its split. Its slot is freed when the
-  publisher accepts its ending. A 404 or 410 counts as accepting an empty list of shares, however
-  the list came to be empty, and as a failure for any other list.
+  publisher accepts its ending. Both hold even if a headline was reworded while that request was
+  under way. A 404 or 410 counts as accepting an empty list of shares, however the list came to be
+  empty, and as a failure for any other list.
 - With no clear difference, the leader stays, or the first candidate if there's no leader.
 - If withdrawals leave one contender, or remove the headline that stays, that's an editor's
   override. The leader of the remaining candidates stays, or else the first of them.
 - A server that was left out is waited for as soon as it answers. A trial gets no verdict and no new
   counts until that server has been read as far as the trial had counted.
-- A restarted worker has caught up once it has read as far as the earlier counts had, or up to the
-  time of a verdict in an older journal. Its own counts then replace them, even if they're smaller
-  because a server is left out or the options have changed. "No clear difference" always has its own.
+- A restarted worker gives a trial no verdict until it has caught up, which is once it has read as
+  far as the counts that `report` shows, or up to the time of a verdict in an older journal. Its own
+  counts then replace them, even if they're smaller because a server is left out or the options have
+  changed. A verdict always keeps the counts that it rests on.
+- If a restarted worker can't read counts.json, its verdicts wait until it has read up to its own
+  start. If a wrong clock dated the earlier counts in the future, they wait no longer than until it
+  has read both that far and to the trial's end, so that the trial still ends (rule 7).
 - "counted at" stands still while the counting does, as when a silent server is waited for.
 - A command that ends a trial keeps the counts that `report` had just then. Nothing is added later.
 - Trouble with the fresh counts is logged, and changes no exit code. The last verdict's counts serve
@@ -54,16 +61,20 @@ The owner has accepted the limits on these that README.md lists.
 - An override may choose a retired headline, but not a withdrawn one.
 - A story can be submitted once. It needs two or more headlines, which are trimmed and can't be
   blank or identical. A withdrawal applies to that story alone.
+- A withdrawn headline can be reworded, and stays withdrawn. The words that it had when it was
+  withdrawn, and any that it has had since, are refused for the story's headlines that aren't
+  withdrawn, with "that headline was withdrawn". Words that were replaced before then are free.
+- `reword` doesn't wait for the worker, so a request that's under way may still have the old words.
 - Headlines that only look alike are different. An é that's written in two ways makes two headlines,
   and withdrawing one leaves the other. A headline of invisible characters isn't blank.
 - A withdrawal reaches the page with the worker's next request, so not while the worker is stopped.
   If `withdraw` can't tell within 30 s that the worker's request has ended, it exits with 3, and the
   withdrawal still stands. `cancel` does the same, and no request has only some of the headlines
   gone because of it. Both commands may be repeated.
-- Withdrawals and overrides are published first. A request that fails is sent again with the newest
-  shares, and no sooner than the publisher's Retry-After. After a 429 the story keeps its place in
-  line. After any other failure it goes to the back, and if it was an editor's decision, the story
-  that has waited longest gets one turn.
+- Withdrawals, overrides and new words for a headline that has a share are published first. A
+  request that fails is sent again with the newest shares, and no sooner than the publisher's
+  Retry-After. After a 429 the story keeps its place in line. After any other failure it goes to the
+  back, and if it was an editor's decision, the story that has waited longest gets one turn.
 - Of two views with one id, the first to arrive counts. A click that's stamped up to two minutes
   before its view counts, and an earlier one may. One that's stamped at or after the end of the
   waiting period doesn't.
