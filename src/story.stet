@@ -12,6 +12,7 @@ pub type Change =
   | withdraw(Int)
   | cancel  // Every headline is withdrawn at once.
   | override(Int)
+  | reword(Int, Text)
   | admit                              // The trial gets a slot.
   | confirm(version: Int, at: Moment)  // The publisher has accepted this version of the shares.
   | retire(Int)
@@ -33,11 +34,13 @@ pub table Refusal   | message: LogLine {
 pub type Story {
   pub readonly texts: List<Text>,
   pub readonly withdrawn: Set<Int> = Set(),
+  // The words that each withdrawn headline had when it was withdrawn, or has had since.
+  pub readonly withdrawn_texts: Set<Text> = Set(),
   pub readonly retired: Set<Int> = Set(),
   pub readonly stage: Stage = :queued,
   // A trial keeps its slot until its split has left the page, which is a little after it ends.
   pub readonly holds_slot: Bool = false,
-  // This goes up whenever the headlines to show change.
+  // This goes up whenever the headlines to show change, or their words do.
   pub readonly version: Int = 1,
   pub readonly confirmed_version: Int = 0,
   // The version as of an editor's last decision.
@@ -76,6 +79,11 @@ pub fn Story.new(headlines: [Text]) -> Story {
 
 pub fn Story.has_headline(self, number: Int) -> Bool { 1 <= number <= @texts.size }
 
+// Returns true if the headline already has those words, once they're trimmed.
+pub fn Story.has_words(self, number: Int, words: Str) -> Bool {
+  @has_headline(number) and @texts[number - 1] == unicode.trim(words)
+}
+
 pub spec fn Story.is_contender(self, number: Int) -> Bool {
   1 <= number <= @texts.size and not @withdrawn.has(number) and not @retired.has(number)
 }
@@ -90,9 +98,10 @@ pub spec fn Story.is_candidate(self, number: Int) -> Bool {
 
 // Nothing that had been decided about the story has been undone.
 pub spec fn Story.follows(self, earlier: Story) -> Bool {
-  @texts == earlier.texts
+  @texts.size == earlier.texts.size
     and @version >= earlier.version
     and (every number in earlier.withdrawn { @withdrawn.has(number) })
+    and (every text in earlier.withdrawn_texts { @withdrawn_texts.has(text) })
     and (every number in earlier.retired { @retired.has(number) })
     and (earlier.stage is not :ended(_) or @stage is :ended(_))
     and (earlier.stage is not :ended(:overridden(_)) or @stage is :ended(:overridden(_)))
@@ -184,11 +193,11 @@ pub fn Story.is_urgent(self) -> Bool { @confirmed_version < @edited_version }
 pub fn Story.after(self, change: Change, leader: Int? = none) -> Story fails Refusal {
   claim if succeeds { result.follows(self) }
 
-  // Any headline can be withdrawn, and nothing undoes that or gives its number another text.
+  // Any headline can be withdrawn, and nothing undoes that. Only rewording changes a text.
   claim if change is :withdraw(number) { succeeds == @has_headline(number) }
   claim if succeeds and change is :withdraw(number) { result.withdrawn.has(number) }
   claim if succeeds {
-    result.texts == @texts and result.withdrawn.has_all(@withdrawn)
+    (change is :reword(_, _) or result.texts == @texts) and result.withdrawn.has_all(@withdrawn)
   }
 
   // Any story can be canceled, which withdraws all of its headlines.
@@ -278,14 +287,19 @@ pub fn Story.after(self, change: Change, leader: Int? = none) -> Story fails Ref
     :withdraw(number) => @after_withdrawal(number, leader)
     :cancel => @after_cancellation()
     :override(number) => @after_override(number)
+    :reword(number, words) => @after_rewording(number, words)
     :admit => @after_admission()
     :confirm(version, at) => @after_confirmation(version, at)
     :retire(number) => @after_retirement(number)
     :expire => @after_expiry(leader)
   }
 
-  if next.shown() != @shown() { next.version += 1 }
-  if change is :withdraw(_) | :cancel | :override(_) { next.edited_version = next.version }
+  has_new_words = change is :reword(number, _) and @shown().has(number) and next.texts != @texts
+  if has_new_words or next.shown() != @shown() { next.version += 1 }
+  if has_new_words or change is :withdraw(_) | :cancel | :override(_) {
+    next.edited_version = next.version
+  }
+
   next
 }
 
@@ -306,18 +320,40 @@ fn Story.after_withdrawal(self, number: Int, leader: Int?) -> Story {
 
   fallback = choose(@candidates_without(number), leader)
   stage: Stage = if is_decided { :ended(:overridden(fallback)) } else { @stage }
-  Story { ..self, withdrawn: @withdrawn.union(Set.of([number])), stage }
+  withdrawn_texts = @withdrawn_texts.union(Set.of([@texts[number - 1]]))
+  Story { ..self, withdrawn: @withdrawn.union(Set.of([number])), withdrawn_texts, stage }
 }
 
 fn Story.after_cancellation(self) -> Story {
   withdrawn = @withdrawn.union(Set.of(@not_withdrawn()))
-  Story { ..self, withdrawn, stage: :ended(:overridden(none)) }
+  withdrawn_texts = @withdrawn_texts.union(Set.of(@texts))
+  Story { ..self, withdrawn, withdrawn_texts, stage: :ended(:overridden(none)) }
 }
 
 fn Story.after_override(self, number: Int) -> Story {
   if not @has_headline(number) { fail Refusal.no_such_headline }
   if @withdrawn.has(number) { fail Refusal.was_withdrawn }
   Story { ..self, stage: :ended(:overridden(number)) }
+}
+
+fn Story.after_rewording(self, number: Int, words: Str) -> Story {
+  if not @has_headline(number) { fail Refusal.no_such_headline }
+  text: Text = copy unicode.trim(words)
+  if text.is_empty() { fail Refusal.blank_headline }
+  if @not_withdrawn().any(other => other != number and @texts[other - 1] == text) {
+    fail Refusal.repeated_headline
+  }
+
+  // A withdrawn headline mustn't get back to the page under another's number.
+  var withdrawn_texts = @withdrawn_texts, texts = @texts
+  if @withdrawn.has(number) {
+    withdrawn_texts.add(text)
+  } else if withdrawn_texts.has(text) {
+    fail Refusal.was_withdrawn
+  }
+
+  texts[number - 1] = text
+  Story { ..self, texts, withdrawn_texts }
 }
 
 // This doesn't ask whether the story is ready, since older journals admit ones that weren't.

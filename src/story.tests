@@ -97,16 +97,72 @@ test "an older request that's accepted late leaves the newer shares to be sent" 
   expect late.after(:confirm(5, noon)) fails :out_of_turn
 }
 
+test "at any stage, rewording changes just the words, and is urgent if the headline has a share" {
+  unsent = each(
+    story_after([]),
+    trial_after([:retire(1)]),
+    trial_after([:withdraw(1)]),
+    trial_after([:retire(1), :retire(2)]),
+    trial_after([:expire]),
+    trial_after([:cancel]),
+  )
+  story = unsent.after(:confirm(unsent.version, noon))
+  number = each(1..=3)
+  reworded = story.after(:reword(number, "\u{a0}New \n"))
+  expect reworded.texts == story.texts[..number - 1] + ["New"] + story.texts[number..]
+  expect reworded.stage == story.stage and reworded.shown() == story.shown()
+  expect reworded.withdrawn == story.withdrawn and reworded.retired == story.retired
+  expect reworded.needs_publishing() == story.shown().has(number)
+  expect reworded.is_urgent() == story.shown().has(number)
+  expect story.after(:reword(number, " {story.texts[number - 1]} ")) == story
+}
+
+test "rewording doesn't hurry shares that are waiting, unless it gives them new words" {
+  expect not trial_after([:retire(1), :reword(1, "New"), :reword(2, "B")]).is_urgent()
+}
+
+test "new words can't be blank, or those of a headline that could still go on the page" {
+  expect trial_after([:reword(each(Int.min_value(), 0, 4), "New")]) fails :no_such_headline
+  expect trial_after([:reword(1, each("", " \u{a0}"))]) fails :blank_headline
+  expect trial_after([:retire(3), :reword(1, each(" B", "C"))]) fails :repeated_headline
+  expect trial_after([:withdraw(1), :reword(1, "B")]) fails :repeated_headline
+  expect trial_after([:cancel, :reword(1, "B")]).texts == ["B", "B", "C"]
+}
+
+test "a withdrawn headline's words can't come back under another number" {
+  expect trial_after([:withdraw(1), :reword(2, "A")]) fails :was_withdrawn
+  expect trial_after([
+    :withdraw(1),
+    :reword(1, "New"),
+    :reword(2, each("A", "New")),
+  ]) fails :was_withdrawn
+
+  // These words were never withdrawn.
+  expect trial_after([:reword(1, "New"), :withdraw(1), :reword(2, "A")]).texts == ["New", "A", "C"]
+}
+
 type Number = Int where 0 <= it <= 4
 
 type Step =
   | withdraw(Number)
   | cancel
   | override(Number)
+  | reword(Number, Words)
   | retire(Number)
   | admit
   | confirm(Lag)
   | expire
+
+table Words | text: Str {
+  a         | "A"
+  b         | " B "
+  c         | "C"
+  d         | "D"
+  e         | "E"
+  blank     | " "
+}
+
+fn Story.page(self) -> List<(Int, Text)> { @shown().map(number => (number, @texts[number - 1])) }
 
 // How many versions behind the newest one a request is, by the time that it's accepted.
 type Lag = Int where 0 <= it <= 2
@@ -116,13 +172,14 @@ test "whatever happens, the page has a headline to show, and each version means 
   has_started: Bool,
 ) {
   var story = if has_started { trial_after([]) } else { story_after([]) }
-  var versions = Map.of_pairs([(story.version, story.shown())])
+  var versions = Map.of_pairs([(story.version, story.page())]), banned = Set<Text>()
   var page_version = if has_started { 2 } else { 0 }
   for step in steps {
     change: Change = match step {
       :withdraw(number) => :withdraw(number)
       :cancel => :cancel
       :override(number) => :override(number)
+      :reword(number, words) => :reword(number, words.text)
       :retire(number) => :retire(number)
       :admit => :admit
       :confirm(lag) => :confirm(max(story.version - lag, 1), noon)
@@ -133,16 +190,20 @@ test "whatever happens, the page has a headline to show, and each version means 
     was_running = story.stage is :running(_)
     story = story.after(change) catch _ { continue }
     expect story.shown().is_empty() == (story.withdrawn.size == 3)
-    expect versions.get_or_insert(story.version, story.shown()) == story.shown()
+    expect versions.get_or_insert(story.version, story.page()) == story.page()
+    for number in story.withdrawn { banned.add(story.texts[number - 1]) }
+    expect not story.page().any(((_, text)) => banned.has(text))
     expect story.stage is :ended(_) or (not had_ended and story.contenders().size >= 2)
 
     // The publisher keeps the highest version that it's sent.
     if change is :confirm(version, _) { page_version = max(page_version, version) }
     page = versions.get(page_version) else []
-    expect story.needs_publishing() or page == story.shown()
+    expect story.needs_publishing() or page == story.page()
     expect story.needs_publishing() == (page_version != story.version)
     expect page.size <= 1 or story.holds_slot
-    if story.stage is :running(_) and not was_running { expect page == story.contenders() }
+    if story.stage is :running(_) and not was_running {
+      expect page.map(((number, _)) => number) == story.contenders()
+    }
 
     // A trial that's waiting for the publisher is never forgotten, or it would keep its slot.
     if story.holds_slot and story.stage is not :running(_) { expect story.needs_publishing() }
