@@ -43,6 +43,8 @@ pub type Story {
   // This goes up whenever the headlines to show change, or their words do.
   pub readonly version: Int = 1,
   pub readonly confirmed_version: Int = 0,
+  // The first version that has the present shares. Any later ones only have new words.
+  pub readonly shares_version: Int = 1,
   // The version as of an editor's last decision.
   edited_version: Int = 0,
 }
@@ -50,7 +52,7 @@ pub type Story {
   claim if @stage is :ended(outcome) and outcome.headline() is some(kept) {
     1 <= kept <= @texts.size and not @withdrawn.has(kept)
   }
-  claim @confirmed_version <= @version
+  claim @confirmed_version <= @version and @shares_version <= @version
 
   // A trial that hasn't ended has two headlines to compare.
   claim @stage is :ended(_) or any first: Int {
@@ -223,7 +225,12 @@ pub fn Story.after(self, change: Change, leader: Int? = none) -> Story fails Ref
   // A slot is freed exactly when the publisher has accepted the trial's ending.
   claim if succeeds and @holds_slot {
     result.holds_slot
-      != (@stage is :ended(_) and change is :confirm(version, _) and version == @version)
+      != (@stage is :ended(_) and change is :confirm(version, _) and version >= @shares_version)
+  }
+
+  claim if succeeds {
+    result.shares_version
+      == if result.shown() == @shown() { @shares_version } else { result.version }
   }
 
   // A running trial is never started again. An ended one stays ended, and its result stands until
@@ -295,7 +302,9 @@ pub fn Story.after(self, change: Change, leader: Int? = none) -> Story fails Ref
   }
 
   has_new_words = change is :reword(number, _) and @shown().has(number) and next.texts != @texts
-  if has_new_words or next.shown() != @shown() { next.version += 1 }
+  has_new_shares = next.shown() != @shown()
+  if has_new_words or has_new_shares { next.version += 1 }
+  if has_new_shares { next.shares_version = next.version }
   if has_new_words or change is :withdraw(_) | :cancel | :override(_) {
     next.edited_version = next.version
   }
@@ -366,8 +375,9 @@ fn Story.after_admission(self) -> Story {
 // traffic, and counting that would compare the headlines over different times.
 fn Story.after_confirmation(self, version: Int, at: Moment) -> Story {
   if version > @version { fail Refusal.out_of_turn }
-  stage: Stage = if @stage is :starting and version == @version { :running(at) } else { @stage }
-  holds_slot = @holds_slot and not (@stage is :ended(_) and version == @version)
+  has_shares = version >= @shares_version
+  stage: Stage = if @stage is :starting and has_shares { :running(at) } else { @stage }
+  holds_slot = @holds_slot and not (@stage is :ended(_) and has_shares)
   Story { ..self, stage, holds_slot, confirmed_version: max(version, @confirmed_version) }
 }
 

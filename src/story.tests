@@ -86,7 +86,8 @@ test "at any stage, canceling is like withdrawing every headline, but makes just
   canceled = story.after(:cancel)
   one_by_one = story.after(:withdraw(1)).after(:withdraw(2)).after(:withdraw(3))
   version = story.version + 1
-  expect canceled == Story { ..one_by_one, version, edited_version: version }
+  expect canceled
+    == Story { ..one_by_one, version, shares_version: version, edited_version: version }
   expect canceled.after(:cancel) == canceled
 }
 
@@ -119,6 +120,14 @@ test "at any stage, rewording changes just the words, and is urgent if the headl
 
 test "rewording doesn't hurry shares that are waiting, unless it gives them new words" {
   expect not trial_after([:retire(1), :reword(1, "New"), :reword(2, "B")]).is_urgent()
+}
+
+test "rewording while a request is under way holds up neither a trial's start nor its slot" {
+  started = story_after([:admit, :reword(1, "New"), :confirm(each(2, 3), noon)])
+  expect started.stage == :running(noon) and started.is_urgent() == (started.confirmed_version == 2)
+  ended = trial_after([:expire, :reword(1, "New"), :confirm(3, noon)])
+  expect not ended.holds_slot and ended.is_urgent()
+  expect story_after([:reword(1, "New"), :admit, :confirm(2, noon)]).stage == :starting
 }
 
 test "new words can't be blank, or those of a headline that could still go on the page" {
