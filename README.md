@@ -21,6 +21,7 @@ it's sent, and this trial takes about half a minute there.
 | `withdraw STORY NUMBER` | Takes a headline out. Once this succeeds, it's never sent again |
 | `cancel STORY` | Withdraws all of a story's headlines in one step, at any stage |
 | `override STORY NUMBER` | Ends the trial with that headline, or replaces its result |
+| `reword STORY NUMBER TEXT` | Gives a headline new words, at any stage |
 | `status [STORY]` | Shows every story, or one with its newest counts in each position |
 | `report STORY` | Shows each headline's totals, the fair rates and the leader |
 | `run` | Runs the worker. Stop it with any signal, and the next run carries on |
@@ -38,6 +39,12 @@ for a refusal, 2 for a bad option and 3 for trouble with the files. `run` has th
 
 A story gets a slot only once the publisher has accepted it. So one with a mistyped id stays queued,
 and is sent again until it's canceled. Cancel a story that was taken down too, to free its slot.
+
+A reworded headline keeps its number, its standing and its counts, and the trial's clock runs on.
+**Its counts then cover both wordings.** If it has a share of the traffic, the new words are
+published first, like other editors' decisions. They can't be blank, or the same as another of the
+story's headlines that could still go on the page, even a retired one. Nor can a headline that could
+go on the page take a withdrawn one's words.
 
 A server that's silent for longer than `--patience` is left out until it's back. If that was so at
 any of a story's verdicts (a retirement, a win or no clear difference), `status` says so for good:

@@ -11,6 +11,7 @@ import ./story { Refusal, Story }
 fn record(folder: Path, id: Str, action: Action) {
   var log = Journal.new(folder)
   _ = log.record(current => {
+    if repeats_words(current, id, action) { return none }
     final = if ends_trial(current, id, action) {
       fresh.read_newest(folder, current, id)
     } else {
@@ -25,6 +26,12 @@ fn record(folder: Path, id: Str, action: Action) {
       fresh: final,
     }
   })
+}
+
+fn repeats_words(log: Journal, id: Str, action: Action) -> Bool {
+  action is :change(:reword(number, words))
+    and log.stories.get(id) is some(item)
+    and item.has_words(number, words)
 }
 
 fn ends_trial(log: Journal, id: Str, action: Action) -> Bool {
@@ -83,6 +90,10 @@ fn wait_for_request(folder: Path) {
 
 pub fn override(folder: Path, id: Str, number: Int) {
   record(folder, id, :change(:override(number)))
+}
+
+pub fn reword(folder: Path, id: Str, number: Int, words: Text) {
+  record(folder, id, :change(:reword(number, words)))
 }
 
 // Describes one story with its counts, or else all of them without.

@@ -17,13 +17,14 @@ data Options {
 }
 
 type Command =
-  | run(worker.Options)                            // run the trials, until stopped
-  | submit(story: StoryId, headlines: List<Text>)  // queue a trial of these headlines
-  | withdraw(story: StoryId, number: Int)          // never send this headline out again
-  | cancel(story: StoryId)                         // withdraw all of a story's headlines
-  | override(story: StoryId, number: Int)          // end the trial with this headline
-  | status(story: StoryId?)                        // show one story, or all of them
-  | report(story: StoryId)                         // show which of a story's headlines leads
+  | run(worker.Options)                              // run the trials, until stopped
+  | submit(story: StoryId, headlines: List<Text>)    // queue a trial of these headlines
+  | withdraw(story: StoryId, number: Int)            // never send this headline out again
+  | cancel(story: StoryId)                           // withdraw all of a story's headlines
+  | override(story: StoryId, number: Int)            // end the trial with this headline
+  | reword(story: StoryId, number: Int, text: Text)  // give this headline new words
+  | status(story: StoryId?)                          // show one story, or all of them
+  | report(story: StoryId)                           // show which of a story's headlines leads
 
 type StoryId = Text where not it.is_blank(), "can't be blank"
 
@@ -56,7 +57,7 @@ fn run(folder: Path, command: Command) {
   // The worker never records an editor's decision, so it can't replace one.
   claim before journal.Journal.append(_, _, entry) {
     if command is :run(_) {
-      entry.action is not :change(:override(_) | :withdraw(_) | :cancel)
+      entry.action is not :change(:override(_) | :withdraw(_) | :cancel | :reword(_, _))
     }
   }
 
@@ -87,6 +88,7 @@ fn run(folder: Path, command: Command) {
     :withdraw(id, number) => desk.withdraw(folder, id, number)
     :cancel(id) => desk.cancel(folder, id)
     :override(id, number) => desk.override(folder, id, number)
+    :reword(id, number, text) => desk.reword(folder, id, number, text)
     :status(id) => io.write_stdout(desk.status(folder, id))
     :report(id) => io.write_stdout(desk.report(folder, id))
   }

@@ -57,6 +57,11 @@ test "a command that's refused records nothing" {
     expect run_command("withdraw storm 4") == refused("the story has no headline with that number")
     expect run_command("withdraw vote 1") == refused("there's no such story")
     expect run_command("cancel vote") == refused("there's no such story")
+    expect run_command("reword vote 1 D") == refused("there's no such story")
+    expect run_command("reword storm 2 A") == refused("that headline was withdrawn")
+    expect run_command("reword storm {Int.min_value()} D")
+      == refused("the story has no headline with that number")
+    expect run_command("reword storm 2").exit_code == 2
     expect run_command("status vote") == refused("there's no such story")
     expect run_command("report vote") == refused("there's no such story")
     expect run_command("report").exit_code == 2
@@ -116,6 +121,68 @@ test "a story that's canceled after a win keeps its counts" {
   })
 }
 
+test "a typo is put right in a running trial, which keeps its counts and its clock" {
+  lines = [
+    `{"at":"2027-01-08T09:00:00Z","story":"storm","action":{"submit":["Strom closes schools","No school today","Weather update"]}}`,
+    `{"at":"2027-01-08T09:00:01Z","story":"storm","action":{"change":{"confirm":[1,"2027-01-08T09:00:01Z"]}}}`,
+    `{"at":"2027-01-08T09:00:01Z","story":"storm","action":{"change":"admit"}}`,
+    `{"at":"2027-01-08T09:00:03Z","story":"storm","action":{"change":{"confirm":[2,"2027-01-08T09:00:03Z"]}}}`,
+    `{"at":"2027-01-08T09:10:00Z","story":"storm","action":{"change":{"retire":3}},"counts":[{"headline":1,"position":1,"views":5000,"clicks":260},{"headline":2,"position":1,"views":5000,"clicks":240},{"headline":3,"position":1,"views":5000,"clicks":50}],"judged_without":[]}`,
+    `{"at":"2027-01-08T09:10:02Z","story":"storm","action":{"change":{"confirm":[3,"2027-01-08T09:10:02Z"]}}}`,
+  ]
+  with_journal(lines, () => {
+    expect run_command(`reword storm 1 " Storm closes schools "`) == CommandResult {}
+    before = read_file(journal_path)
+    expect run_command(`reword storm 2 "Weather update"`)
+      == refused("two of the headlines are the same")
+    expect run_command(`reword storm 2 "  "`) == refused("a headline can't be blank")
+    expect run_command(`reword storm 4 "Stay at home"`)
+      == refused("the story has no headline with that number")
+    expect read_file(journal_path) == before
+    stdout = """
+      storm: running since 2027-01-08T09:00:03.000Z (not published yet)
+        counted at 2027-01-08T09:10:00.000Z
+        1. 50%        Storm closes schools
+             260 of 5000 clicked, fair rate 5.20%, leads
+        2. 50%        No school today
+             240 of 5000 clicked, fair rate 4.80%
+        3. retired    Weather update
+             50 of 5000 clicked
+
+      """
+    expect run_command("report storm") == CommandResult { stdout }
+  })
+}
+
+test "there's nothing to publish for a retired headline's new words, or for the same words" {
+  lines = [
+    `{"at":"2027-01-08T09:00:00Z","story":"fire","action":{"submit":["Incidnet at port","Docks ablaze"]}}`,
+    `{"at":"2027-01-08T09:00:01Z","story":"fire","action":{"change":{"confirm":[1,"2027-01-08T09:00:01Z"]}}}`,
+    `{"at":"2027-01-08T09:00:01Z","story":"fire","action":{"change":"admit"}}`,
+    `{"at":"2027-01-08T09:00:03Z","story":"fire","action":{"change":{"confirm":[2,"2027-01-08T09:00:03Z"]}}}`,
+    `{"at":"2027-01-08T09:05:00Z","story":"fire","action":{"change":{"retire":1}},"counts":[{"headline":1,"position":1,"views":5000,"clicks":100},{"headline":2,"position":1,"views":5000,"clicks":400}],"judged_without":[]}`,
+    `{"at":"2027-01-08T09:05:02Z","story":"fire","action":{"change":{"confirm":[3,"2027-01-08T09:05:02Z"]}}}`,
+  ]
+  with_journal(lines, () => {
+    expect run_command(`reword fire 1 "Incident at port"`) == CommandResult {}
+    before = read_file(journal_path)
+    for words in ["Docks ablaze", " Docks ablaze "] {
+      expect run_command("reword fire 2 '{words}'") == CommandResult {}
+    }
+
+    expect read_file(journal_path) == before
+    stdout = """
+      fire: headline 2 won
+        1. retired    Incident at port
+             position 1: 100 of 5000 clicked
+        2. 100%       Docks ablaze
+             position 1: 400 of 5000 clicked
+
+      """
+    expect run_command("status fire") == CommandResult { stdout }
+  })
+}
+
 test "a line that a crash cut short is dropped" {
   with_story(() => {
     add_to_journal(each(`{"at":"20`, "\{\u{0}\u{0}\u{0}\}\n"))
@@ -167,6 +234,8 @@ table Edit | arguments: Str {
   withdraw | "withdraw storm 2"
   cancel   | "cancel storm"
   override | "override storm 2"
+  reword   | "reword storm 1 D"
+  clash    | "reword storm 2 D"
 }
 
 test "two editors at once act as if one came after the other" (first: Edit, second: Edit) {
