@@ -135,6 +135,32 @@ test "whatever fails, the publisher's pace is kept, and it ends up with the newe
   })
 }
 
+test "whatever fails, the page ends up with the newest words, and a rewording isn't lost" {
+  set_time_limit(120s)
+  with_site(() => {
+    editor("submit storm good1 good2")
+    editor("reword storm 1 good3")
+
+    // The editor acts again while the earlier words are being sent.
+    set_peer("publisher", :slow(500ms))
+    result = simulate(() => {
+      var worker = start_worker()
+      supervise(edit worker, 2.25s)
+      result = run_command("reword storm 1 good4")
+      supervise(edit worker, 3s)
+      result
+    })
+
+    cut_power_and_restart()
+    wait(10s)
+    status = run_command("status storm").stdout
+    is_recorded = status.contains("good4")
+    expect Peers.on_page("storm") == if is_recorded { "good4 good2" } else { "good3 good2" }
+    expect status.starts_with("storm: running") and not status.contains("not published")
+    if result.exit_code == 0 { expect is_recorded }
+  })
+}
+
 // Returns how many views `status` has for the story.
 fn views_counted() -> Int {
   status = run_command("status storm").stdout

@@ -27,6 +27,20 @@ test "stories are published in order and at the pace, and editors' decisions go 
   })
 }
 
+test "new words go first if their headline has a share, and otherwise wait until it has one" {
+  with_site(() => {
+    for id in ["a", "b", "c"] { editor("submit {id} A B") }
+    editor("reword b 2 New")
+    editor("reword c 1 New")
+    _ = start_worker()
+    wait(7s)
+    expect Peers.received.map(one => one.update.story) == ["c", "a", "b"]
+    expect Peers.on_page("b") == "A" and Peers.on_page("c") == "New"
+    wait(6s)
+    expect Peers.on_page("b") == "A New" and Peers.received.size == 6
+  })
+}
+
 test "a headline that's withdrawn while it waits to be retried is never sent" {
   with_site(() => {
     set_peer("publisher", :status(503))

@@ -143,6 +143,22 @@ test "each view and click is counted once, whichever server is ahead and across 
   })
 }
 
+test "rewording as the split is being sent, or later, changes neither the counts nor the clock" {
+  with_site(() => {
+    editor("submit storm good0 good2")
+    set_peer("publisher", :slow(1s))
+    _ = start_worker(quick)
+    wait(each(5.5s, 30s))
+    editor("reword storm 1 good1")
+    wait(5s)
+    expect trial_start("storm") - Peers.received[1].at < 1.5s
+    expect Peers.on_page("storm") == "good1 good2"
+    wait(80s)
+    expect run_command("status storm").stdout == even_result
+    expect history("storm") == ["good0", "good0 good2", "good1 good2", "good1"]
+  })
+}
+
 test "a headline that's mostly in a worse position doesn't lose to its equal" {
   with_site(() => {
     favored = each(1, 2)
