@@ -78,8 +78,9 @@ no leader, the first candidate does. Choices that were made before there were le
 About every 2 s, the worker replaces counts.json, beside the journal, with the running trials'
 counts. "counted at" says when it took them, and ends with ", without server N" for each server that
 was left out. The earlier counts stay while a restarted worker or a returning server catches up.
-However a trial ends, its newest counts go into the journal for good. If counts.json can't be read,
-the command says so and goes on with the last verdict's counts.
+The trial gets no verdict until then. However a trial ends, its newest counts go into the journal
+for good. If counts.json can't be read, the command says so and goes on with the last verdict's
+counts.
 
 ## What the site provides
 **Each server** answers `GET /events?from=TIME`, where times are milliseconds since 1970:

@@ -18,7 +18,7 @@ pub data Entry {
   // The leader that this entry keeps on the page. It isn't worked out again in a replay, so that
   // the choices in older journals stand.
   leader: Int? = none,
-  // The fresh counts that this entry keeps, if it has none of its own or they're newer.
+  // The fresh counts that an editor's ending keeps. In older journals, a retirement may have them.
   fresh: Snapshot? = none,
 }
 

@@ -22,6 +22,7 @@ pub type Judge {
   policy: Policy,
   log: Journal,
   servers: Progress,
+  started_at: Moment,
   trials: Map<Text, Trial> = Map(),
   // The recent clicks of each story whose trial is yet to run.
   early_clicks: Map<Text, List<Click>> = Map(),
@@ -32,7 +33,7 @@ pub type Judge {
 
 pub fn Judge.new(folder: Path, policy: Policy, server_count: Size) -> Judge {
   servers = Progress.new(server_count, policy.patience)
-  Judge { folder, policy, log: Journal.new(folder), servers }
+  Judge { folder, policy, log: Journal.new(folder), servers, started_at: Clock.now() }
 }
 
 // Returns the first story submitted that's ready for a slot, if there's one free.
@@ -100,12 +101,12 @@ pub fn Judge.review(edit self, reports: [(Size, Report)]) {
 
   horizon = @servers.horizon(Clock.now())
   left_out = @servers.left_out()
-  folder = @folder
+  (folder, started_at) = (@folder, @started_at)
   for id, edit running in @trials {
     running.settle(horizon)
     while decide(
       edit @log,
-      current => verdict_entry(folder, current, id, running, horizon, left_out),
+      current => verdict_entry(folder, current, id, running, horizon, left_out, started_at),
     ) {}
   }
 
@@ -120,16 +121,14 @@ fn verdict_entry(
   running: Trial,
   horizon: Moment,
   left_out: List<Int>,
+  started_at: Moment,
 ) -> Entry? {
   proved require horizon <= running.evidence.horizon and running.evidence.is_settled_to(horizon)
 
   item = log.stories[id]
   change = try running.verdict(item, horizon)
+  if not has_caught_up(folder, log, id, running, started_at) { return none }
   counts = running.counts()
-
-  // A restarted worker may retire a headline before it has read as far as the earlier counts.
-  earlier = if change is :retire(_) { fresh.read_newest(folder, log, id) } else { none }
-  is_catching_up = earlier is some(shown) and shown.horizon > running.evidence.horizon
   Entry {
     at: Clock.now(),
     story: id,
@@ -138,8 +137,24 @@ fn verdict_entry(
     horizon: running.evidence.horizon,
     judged_without: left_out,
     leader: if change is :expire { leader.leader_of(counts, item.candidates()) } else { none },
-    fresh: if is_catching_up { earlier } else { none },
   }
+}
+
+// Returns true if the trial has been read as far as the counts that editors are shown. Those may be
+// an earlier worker's, which can't really have read past this one's start.
+fn has_caught_up(folder: Path, log: Journal, id: Str, running: Trial, started_at: Moment) -> Bool {
+  reached = running.evidence.horizon
+
+  // Counts that a wrong clock dated in the future mustn't keep the trial from ending.
+  if reached >= max(started_at, running.deadline()) { return true }
+  saved = fresh.load(folder) catch e {
+    // An editor may well be able to read the file, unless it's damaged.
+    if e is not json.Error(_) and reached < started_at { return false }
+    FreshCounts {}
+  }
+
+  shown = saved.newest(log, id) else return true
+  reached >= shown.horizon
 }
 
 fn admission_entry(stories: Stories, max_trials: Int) -> Entry? {

@@ -291,18 +291,83 @@ test "withdrawing an editor's choice leaves the leader by the counts that were k
   expect has_line("3. 100%       C") and has_line("9 of 100 clicked, fair rate 9.00%, leads")
 }
 
-test "the earlier counts stay even if a restarted worker gives a verdict as it catches up" {
+// That headline gets so many clicks, and the other of the first two gets none.
+fn streak(headline: Int, count: Size, at: Moment) -> List<Event> {
+  views(1, 100, at) + views(2, 100, at) + clicks(headline, count, at)
+}
+
+fn stage() -> Text {
+  copy desk.status("trials", "storm").cut('\n').0.trim_prefix("storm: ")
+}
+
+test "a restarted worker gives no verdict on the part of a trial that it has read again" {
   headlines: List<Text> = if each(true, false) { ["A", "B"] } else { ["A", "B", "C"] }
   var judge = start_trial(headlines, 1)
   at = Clock.now()
-  _ = tasks.sleep(2m)
-  first = views(1, 100, at) + views(2, 100, at) + clicks(1, 90, at)
-  second = views(1, 100, at + 1m) + views(2, 100, at + 1m) + clicks(2, 80, at + 1m)
-  judge.review_and_save([(0, :advanced(first + second, Clock.now()))])
+  _ = tasks.sleep(3m)
+  (first, second) = (streak(1, 90, at), streak(2, 80, at + 1m))
+  judge.review_and_save([(0, :advanced(first + second, at + 2m))])
   judge = Judge.new("trials", policy, 1)
   judge.review_and_save([(0, :advanced(first, at + 1m))])
   judge.review_and_save([])
-  expect has_line("2. retired    B") and totals().starts_with("90 of 200, 80 of 200")
+  expect verdict_count() == 0 and totals().starts_with("90 of 200, 80 of 200")
+  judge.review_and_save([(0, :advanced(second, at + 2m))])
+  expect verdict_count() == 0
+  judge.review([(0, :advanced(streak(2, 99, at + 2m), at + 3m))])
+  expect has_line("1. retired    A") and totals().starts_with("90 of 300, 179 of 300")
+}
+
+test "a restarted worker gives its verdict just as it catches up, even that time is up" {
+  var judge = start_trial(["A", "B"], 1)
+  at = Clock.now()
+  _ = tasks.sleep(5m)
+  judge.review_and_save([(0, :advanced(close_race(at), at + 4m))])
+  judge = Judge.new("trials", Policy { ..policy, duration: 1m }, 1)
+  judge.review_and_save([(0, :advanced(close_race(at), at + 4m - 1ms))])
+  expect verdict_count() == 0
+  judge.review([(0, :advanced([], at + 4m))])
+  expect stage().starts_with("no clear difference, headline 2 stays")
+}
+
+test "without a file of counts, a restarted worker waits for those of the last verdict" {
+  var judge = start_trial(["A", "B", "C"], 1)
+  at = Clock.now()
+  _ = tasks.sleep(3m)
+  pages = [streak(1, 90, at), streak(2, 80, at + 1m) + views(3, 200, at + 1m)]
+  judge.review([(0, :advanced(pages[0] + pages[1], at + 2m))])
+  if each(true, false) { io.save("trials/counts.json", "nonsense") }
+  judge = Judge.new("trials", policy, 1)
+  judge.review([(0, :advanced(pages[0], at + 1m))])
+  expect verdict_count() == 1 and totals() == "90 of 200, 80 of 200, 0 of 200"
+  judge.review([(0, :advanced(pages[1] + views(1, 900, at + 1m), at + 2m))])
+  expect stage().starts_with("headline 2 won")
+}
+
+test "if the file of counts can't be read, verdicts wait only until the worker's own start" {
+  _ = start_trial(["A", "B"], 1)
+  at = Clock.now()
+  _ = tasks.sleep(2m)
+  io.make_folders("trials/counts.json")
+  var judge = Judge.new("trials", policy, 1)
+  judge.review([(0, :advanced(streak(1, 90, at), at + 1m))])
+  expect verdict_count() == 0
+  judge.review([(0, :advanced([], Clock.now()))])
+  expect stage().starts_with("headline 1 won")
+}
+
+test "counts that are dated far in the future don't keep a trial from ending" {
+  _ = count_close_race()
+  var saved = fresh.load("trials")
+  saved.trials["storm"].snapshot.horizon += 24h * 365
+  saved.save("trials")
+  var judge = Judge.new("trials", policy, 1)
+  at = Clock.now()
+  _ = tasks.sleep(1m)
+  judge.review_and_save([(0, :advanced(streak(1, 90, at), Clock.now()))])
+  expect verdict_count() == 0
+  _ = tasks.sleep(policy.duration)
+  judge.review_and_save([(0, :advanced([], Clock.now()))])
+  expect stage().starts_with("no clear difference") and totals() == "90 of 100, 0 of 100, 0 of 0"
 }
 
 test "a damaged file of counts gives way to the last verdict's, and is replaced" {

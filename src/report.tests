@@ -198,6 +198,14 @@ test "a withdrawn winner gives way to the best retired headline, and earlier cho
   })
 }
 
+test "a win that a restarted worker once gave too soon stands, with the counts that it kept" {
+  entry = `{"at":"2027-01-08T09:20:00Z","story":"storm","action":{"change":{"retire":2}},"counts":[],"horizon":"2027-01-08T09:05:00Z","judged_without":[],"fresh":{"at":"2027-01-08T09:15:00Z","horizon":"2027-01-08T09:15:00Z","counts":[{"headline":1,"position":1,"views":200,"clicks":9}],"left_out":[]}}`
+  with_journal(storm + [entry], () => {
+    report = output_of("report storm")
+    expect report.starts_with("storm: headline 1 won") and report.contains("9 of 200 clicked")
+  })
+}
+
 test "an entry that keeps a headline which isn't a candidate is damage" {
   entry = `{"at":"2027-01-08T09:32:03Z","story":"storm","action":{"change":"expire"},"leader":3}`
   with_journal(storm + [entry], () => { expect run_command("report storm").exit_code == 3 })

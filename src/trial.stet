@@ -24,7 +24,7 @@ pub fn Trial.new(start: Moment, duration: Duration, wait: Duration) -> Trial {
 }
 
 // Returns when the last view's waiting period is over.
-fn Trial.deadline(self) -> Moment { @end + @evidence.wait }
+pub fn Trial.deadline(self) -> Moment { @end + @evidence.wait }
 
 // The event is in the evidence, unless it's from outside the trial's time.
 pub spec fn Trial.has_taken(self, event: Event) -> Bool {
