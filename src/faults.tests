@@ -192,3 +192,27 @@ test "whatever fails, counts that were shown aren't lost, unless an editor's com
     expect views_counted() >= shown or result.stderr.contains("can't read the fresh counts")
   })
 }
+
+test "whatever fails, a restarted worker's verdict waits for the counts that were shown" {
+  set_time_limit(120s)
+  with_site(() => {
+    // Clicks take 5 s, so the first worker counts none. The second finds a winner well before the
+    // end of what it reads again.
+    editor("submit storm poor good")
+    first = start_worker("--wait 4s")
+    wait(66s)
+    first.signal(:kill)
+    shown = views_counted()
+    simulate(() => {
+      _ = start_worker("--wait 6s")
+      wait(1s)
+    })
+
+    cut_power_and_restart("--wait 6s")
+    wait(5s)
+    expect run_command("status").stdout.starts_with("storm: headline 2 won")
+
+    // The longer wait leaves out two more seconds of views.
+    expect shown > 600 and views_counted() >= shown - 2 * 12
+  })
+}

@@ -441,3 +441,23 @@ test "whatever happens, the program keeps the report's leader, and only an edito
     expect kept == (headline_with(", leads") else judge.log.stories["storm"].candidates().first())
   }
 }
+
+test "a restart changes nothing in the report, however the servers' pages divide the trial" (
+  traffic: List<[Clicks; 4]>,
+) {
+  var judge = start_trial(["A", "B", "C", "D"], 1), pages = List<(Size, Report)>()
+  for clicked in traffic {
+    at = Clock.now()
+    events = [1, 2, 3, 4].flat_map(n => views(n, 100, at) + clicks(n, clicked[n - 1], at))
+    _ = tasks.sleep(policy.wait)
+    pages.push((0, :advanced(events, Clock.now())))
+  }
+
+  judge.review_and_save(pages)
+  earlier = desk.report("trials", "storm")
+  judge = Judge.new("trials", policy, 1)
+  for page in pages {
+    judge.review_and_save([page])
+    expect desk.report("trials", "storm") == earlier
+  }
+}
