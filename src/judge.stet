@@ -83,6 +83,14 @@ pub fn Judge.review(edit self, reports: [(Size, Report)]) {
         and identical(item, current))
   }
 
+  // A verdict waits until its trial has caught up.
+  claim before Journal.append(_, _, entry) {
+    entry.is_admission()
+      or (last has_caught_up(_, _, id, running, _) returned true
+        and entry.story == id
+        and entry.horizon == running.evidence.horizon)
+  }
+
   // A verdict names just the servers that are left out.
   claim before Journal.append(_, _, entry) {
     entry.is_admission()
@@ -143,6 +151,16 @@ fn verdict_entry(
 // Returns true if the trial has been read as far as the counts that editors are shown. Those may be
 // an earlier worker's, which can't really have read past this one's start.
 fn has_caught_up(folder: Path, log: Journal, id: Str, running: Trial, started_at: Moment) -> Bool {
+  // It's never behind the newest counts that it finds, unless there's nothing more to read.
+  claim if result and running.evidence.horizon < max(started_at, running.deadline()) {
+    last FreshCounts.newest(_, _, story) returned shown
+      and story == id
+      and running.evidence.horizon >= (shown?.horizon else running.evidence.horizon)
+  }
+
+  // The wait has an end, whatever the file holds.
+  claim result or running.evidence.horizon < max(started_at, running.deadline())
+
   reached = running.evidence.horizon
 
   // Counts that a wrong clock dated in the future mustn't keep the trial from ending.

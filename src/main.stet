@@ -61,6 +61,20 @@ fn run(folder: Path, command: Command) {
     }
   }
 
+  // A rewording has no counts, and chooses no headline.
+  claim before journal.Journal.append(_, _, entry) {
+    if entry.action is :change(:reword(_, _)) {
+      entry.counts is none and entry.fresh is none and entry.leader is none
+    }
+  }
+
+  // A verdict keeps its own counts, and never others that may not bear it out.
+  claim before journal.Journal.append(_, _, entry) {
+    if entry.action is :change(:retire(_) | :expire) {
+      entry.counts is not none and entry.fresh is none
+    }
+  }
+
   // With no clear difference, the entry names the leader by the counts that it keeps.
   claim before journal.Journal.append(recorded, _, entry) {
     if entry.action is :change(:expire) {

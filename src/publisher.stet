@@ -24,6 +24,8 @@ fn update_for(id: Str, item: Story) -> Update {
     not item.withdrawn.has(share.headline) and item.texts.get(share.headline - 1) == share.text
   }
 
+  claim every share in result.shares { not item.withdrawn_texts.has(share.text) }
+
   shown = item.shown()
   shares = shown.map(number => {
     Share { headline: number, text: item.texts[number - 1], share: 1.0 / F64(shown.size) }
@@ -83,6 +85,7 @@ fn Sender.take_turn(edit self) -> Duration {
         and update.shares.map(share => share.headline) == item.shown()
         and every share in update.shares {
           not item.withdrawn.has(share.headline)
+            and not item.withdrawn_texts.has(share.text)
             and item.texts.get(share.headline - 1) == share.text
         }
     }

@@ -54,6 +54,14 @@ pub type Story {
   }
   claim @confirmed_version <= @version and @shares_version <= @version
 
+  // Words that were withdrawn belong to no headline that could go on the page, and no two of those
+  // have the same words.
+  claim every index, text in @texts { @withdrawn_texts.has(text) == @withdrawn.has(index + 1) }
+  claim every index, text in @texts {
+    @withdrawn.has(index + 1)
+      or every other in 0..@texts.size { other == index or @texts[other] != text }
+  }
+
   // A trial that hasn't ended has two headlines to compare.
   claim @stage is :ended(_) or any first: Int {
     @is_contender(first) and any second: Int { second != first and @is_contender(second) }
@@ -116,9 +124,20 @@ fn Story.not_withdrawn(self) -> List<Int> {
 
   claim result.all_distinct(number => number)
 
+  numbers_except(@texts.size, @withdrawn)
+}
+
+// This is given no texts, so the prover can tell that rewording doesn't change its result.
+fn numbers_except(count: Size, left_out: Set<Int>) -> List<Int> {
+  claim every number: Int {
+    result.has(number) == (1 <= number <= count and not left_out.has(number))
+  }
+
+  claim result.all_distinct(number => number)
+
   var numbers = List<Int>()
-  for index in 0..@texts.size {
-    if not @withdrawn.has(index + 1) { numbers.push(index + 1) }
+  for index in 0..count {
+    if not left_out.has(index + 1) { numbers.push(index + 1) }
   }
 
   numbers
@@ -209,6 +228,48 @@ pub fn Story.after(self, change: Change, leader: Int? = none) -> Story fails Ref
       and every number in 1..=@texts.size { result.withdrawn.has(number) }
   }
 
+  // Any headline can be given any words, unless they're blank, or could reach the page twice or
+  // after their withdrawal.
+  claim if change is :reword(number, words) {
+    text = unicode.trim(words)
+    succeeds
+      == (@has_headline(number)
+        and not text.is_empty()
+        and (@withdrawn.has(number) or not @withdrawn_texts.has(text))
+        and every index, other in @texts {
+          index + 1 == number or @withdrawn.has(index + 1) or other != text
+        })
+  }
+
+  // Rewording changes only that headline's words.
+  claim if succeeds and change is :reword(number, words) {
+    every index, text in result.texts {
+      text == if index + 1 == number { unicode.trim(words) } else { @texts[index][..] }
+    }
+  }
+
+  claim if succeeds and change is :reword(_, _) {
+    result.shown() == @shown()
+      and result.stage == @stage
+      and result.holds_slot == @holds_slot
+      and identical(result.withdrawn, @withdrawn)
+      and identical(result.retired, @retired)
+  }
+
+  // New words are urgent if the headline has a share. Otherwise there's nothing new to publish.
+  claim if succeeds and change is :reword(number, words) {
+    if @shown().has(number) and @texts[number - 1] != unicode.trim(words) {
+      result.version > @version and result.needs_publishing() and result.is_urgent()
+    } else {
+      result.version == @version and result.is_urgent() == @is_urgent()
+    }
+  }
+
+  // The trial starts when the publisher accepts its split, whatever was reworded since.
+  claim if succeeds and @stage is :starting and change is :confirm(version, at) {
+    result.stage == if version >= @shares_version { Stage.running(at) } else { @stage }
+  }
+
   // Only admission takes a slot.
   claim if succeeds and result.holds_slot { @holds_slot or change is :admit }
 
@@ -284,6 +345,11 @@ pub fn Story.after(self, change: Change, leader: Int? = none) -> Story fails Ref
   claim if succeeds { result.version >= @version }
   claim if succeeds and result.shown() != @shown() {
     result.version > @version and result.needs_publishing()
+  }
+
+  // One version never stands for two wordings.
+  claim if succeeds and result.version == @version {
+    every number in @shown() { result.texts[number - 1] == @texts[number - 1] }
   }
 
   claim if succeeds and @needs_publishing() and not result.needs_publishing() {
