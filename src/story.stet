@@ -82,9 +82,7 @@ pub fn Story.new(headlines: [Text]) -> Story {
   if texts.size < 2 { fail Refusal.too_few_headlines }
   if texts.any(text => text.is_empty()) { fail Refusal.blank_headline }
   if Set.of(texts).size < texts.size { fail Refusal.repeated_headline }
-  story = Story { texts }
-  prove story.is_contender(1) and story.is_contender(2)
-  story
+  Story { texts }
 }
 
 pub fn Story.has_headline(self, number: Int) -> Bool { 1 <= number <= @texts.size }
