@@ -134,8 +134,9 @@ The numbers are those of the rules in NOTES.md. Each proof is about one run of t
 3. **Withdrawals.** Any of a story's headlines can be withdrawn, and no later entry in the journal
    undoes that. `withdraw` succeeds only after it has synced its entry and then taken the sending
    lock. The worker takes that lock before it reads the journal, and the update that it then sends
-   has no headline that's withdrawn there. Writing and replaying the journal's lines, the request's
-   JSON, and that the lock and the sync do their jobs, are only tested.
+   has no headline that's withdrawn there, nor its words under another number. Writing and replaying
+   the journal's lines, the request's JSON, and that the lock and the sync do their jobs, are only
+   tested.
 4. **Positions.** A headline is retired only if its counted views have a lower click rate than
    another contender's in some position where both were seen. That the difference is clear when all
    the positions are added up, and that a clear loser is found, is only tested.
@@ -151,9 +152,10 @@ The numbers are those of the rules in NOTES.md. Each proof is about one run of t
    gets its turn, withdrawals first, is only tested.
 7. **Endings.** An ended trial stays ended, and the worker never changes its result or an editor's
    override. A retired headline stays out of the split, and a winner is the only contender left.
-   A trial that's settled past its last view's waiting period always has a verdict, and "no clear
-   difference" never comes sooner. The judge records nothing but verdicts and admissions. That the
-   servers get that far, and that each verdict is recorded for its own story, is only tested.
+   A trial that's settled past its last view's waiting period and the worker's start always has a
+   verdict, and "no clear difference" never comes before that period is over. The judge records
+   nothing but verdicts and admissions. That the servers get that far, and that each verdict is
+   recorded for its own story, is only tested.
 8. **Rejected stories.** The worker admits a story only if some version of it has been confirmed.
 9. **Canceling.** Any story can be canceled, which withdraws all of its headlines, so rule 3 covers
    them. `cancel` writes at most one entry, and succeeds only after it has synced that and then
@@ -172,6 +174,20 @@ The numbers are those of the rules in NOTES.md. Each proof is about one run of t
     that withdraws the headline that stayed names the leader by the journal's counts. The story then
     keeps that headline if it's a candidate. Finding the candidates that a withdrawal leaves, and
     that `report` shows those same counts, are only tested.
+14. **Rewording.** It gives that headline the trimmed words, and leaves the other words, the shares,
+    each standing, the trial's start and its result as they were. Its entry has no counts. It's
+    refused exactly in the cases given above, and no two headlines that could go on the page have
+    the same words. That the counting goes on undisturbed, and that the same words write nothing to
+    the journal, are only tested.
+15. **Newest words.** New words for a headline that has a share get a new version, which is marked
+    to go first, and needs publishing until it's confirmed. Other rewordings make no version. Each
+    request has the words that the journal has for its version. That it's really sent first, and
+    after a crash, is only tested.
+
+A verdict's entry keeps no earlier counts in place of its own. It's recorded only once the worker
+has read as far as the earlier counts that it finds, or past both its own start and the trial's end.
+That those are the counts that `report` shows, and that the wait is no longer than that, are only
+tested.
 
 The counts that the worker takes for editors have only views that have had their waiting period on
 every server that's waited for. Saving and reading them, the 10 s within which editors get them, and
@@ -180,9 +196,9 @@ keeping them when a trial ends, are only tested.
 Recovery is only tested. Simulations kill the worker and the commands, cut the power, and fail the
 disk and the network, mostly with one fault at a time. They check that the counts come out exact,
 that a withdrawal which succeeded is obeyed from then on and isn't lost, that the pace and the limit
-are kept, and that the page ends up with the newest shares. Other tests give the servers wrong
-clocks and the publisher a rate limit, and suspend the worker. The limits above are the cases where
-a rule can still be broken.
+are kept, and that the page ends up with the newest shares and words. Other tests give the servers
+wrong clocks and the publisher a rate limit, and suspend the worker. The limits above are the cases
+where a rule can still be broken.
 
 The journal is checked at run time. Each entry has to be one that its story accepts, both when it's
 written and when it's read.
