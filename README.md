@@ -120,76 +120,85 @@ list of shares.
   and the editors' command together.
 
 ## What's proved
-The numbers are those of the rules in NOTES.md. Each proof is about one run of the program.
+The numbers are those of the rules in NOTES.md. Each proof is about one run of the program. A
+*verdict* is a retirement, a win or no clear difference, and an *entry* is a line of the journal.
+Each update to a story's shares or words has a *version*, which is *confirmed* once the journal
+records that the publisher accepted it.
 
+Several rules rely on these steps, which are only tested:
+- Passing on the options and arguments that you give, and writing the entry for an `override` or a
+  `reword`.
+- Writing each entry's line, reading it back and applying it to its story, even in an older journal.
+- Copying a trial's counts into its verdicts and counts.json. So it isn't proved that the counts
+  which editors see, and which choose the leader, are the ones that rules 1 and 2 are about.
+- All that `status`, `report` and the log print.
+
+What's proved of each rule:
 1. **Counting.** A view's id adds one view and at most one click to the counts. The first view and
-   the earliest click for an id are kept, in whichever order they arrive. A running trial takes each
-   reported event from its time, and credits a view to its own headline and position. Asking the
-   servers for the right events, reading their answers, and how long a click is kept before its
-   trial begins, are only tested.
+   the earliest click for an id are kept, in whichever order they arrive. A running trial takes
+   every event that it's given, unless that's stamped outside its time, and credits a view to its
+   own headline and position. Asking the servers for the right events, reading their answers, and
+   how long a click is kept if it comes before its trial begins, are only tested.
 2. **Waiting.** A view is counted only once its waiting period is over, by the clock and on every
    server that's still waited for. By the time of a verdict, every such view has been counted. The
-   servers are never all left out. When one is left out, and that the period is the one that
-   `--wait` gave, are only tested.
-3. **Withdrawals.** Any of a story's headlines can be withdrawn, and no later entry in the journal
-   undoes that. `withdraw` succeeds only after it has synced its entry and then taken the sending
-   lock. The worker takes that lock before it reads the journal, and the update that it then sends
-   has no headline that's withdrawn there, nor its words under another number. Writing and replaying
-   the journal's lines, the request's JSON, and that the lock and the sync do their jobs, are only
-   tested.
-4. **Positions.** A headline is retired only if its counted views have a lower click rate than
-   another contender's in some position where both were seen. That the difference is clear when all
-   the positions are added up, and that a clear loser is found, is only tested.
-5. **Slots.** Only an admission takes a slot, and the worker records one only while fewer than
-   `--max-trials` are taken. Only a story with a slot has its traffic split, and the slot is freed
+   servers are never all left out. How soon a silent one is left out is only tested.
+3. **Withdrawals.** Any of a story's headlines can be withdrawn, and no later entry undoes that.
+   `withdraw` succeeds only after it has synced its entry to the disk, and then taken the lock that
+   the worker sends under. The worker takes that lock before it reads the journal, and the update
+   that it then sends has no headline that's withdrawn there, nor the very same words under another
+   number. The request's JSON, and that the lock and the sync do their jobs, are only tested.
+4. **Positions.** A headline is retired only if another that's still in the trial has a higher click
+   rate in some position where both were seen. That the difference is clear when all the positions
+   are added up, and that a clear loser is found, is only tested.
+5. **Slots.** The worker gives a story a slot only while fewer than `--max-trials` are taken, and
+   nothing else takes one. Only a story with a slot has its traffic split, and the slot is freed
    exactly when its ending is confirmed. Whenever there's room, a queued story that the publisher
-   has accepted is picked, though that it's the oldest, and is then admitted, is only tested.
+   has accepted is picked. That it's the oldest, and then gets the slot, is only tested.
 6. **Publishing.** The worker sleeps for at least the pace before its first request, and between the
-   end of each and the next. A story's version goes up whenever its headlines change, and it needs
-   publishing until that version is confirmed. Unless the journal fails, a version is confirmed
-   exactly when the publisher answers 2xx, or 404 or 410 to an empty list. That `--pace` is the time
-   that really passes, that Retry-After is obeyed, that the shares are equal, and that every story
+   end of each and the next. A story gets a new version whenever the headlines that have a share
+   change, and needs publishing until that version is confirmed. Unless the journal fails, a version
+   is confirmed exactly when the publisher answers 2xx, or 404 or 410 to an empty list. That the
+   time really passes, that Retry-After is obeyed, that the shares are equal, and that every story
    gets its turn, withdrawals first, is only tested.
 7. **Endings.** An ended trial stays ended, and the worker never changes its result or an editor's
-   override. A retired headline stays out of the split, and a winner is the only contender left.
-   A trial that's settled past its last view's waiting period and the worker's start always has a
-   verdict, and "no clear difference" never comes before that period is over. The judge records
-   nothing but verdicts and admissions. That the servers get that far, and that each verdict is
-   recorded for its own story, is only tested.
-8. **Rejected stories.** The worker admits a story only if some version of it has been confirmed.
+   override. A retired headline stays out of the split, and a winner is the only headline left in
+   the trial. "No clear difference" never comes before the last view's waiting period is over. Once
+   the servers have been read past both that time and the worker's start, there's always a verdict
+   to give. That they get that far, and that the verdict is then recorded, and for its own story, is
+   only tested.
+8. **Rejected stories.** The worker gives a story a slot only if some version of it has been
+   confirmed.
 9. **Canceling.** Any story can be canceled, which withdraws all of its headlines, so rule 3 covers
-   them. `cancel` writes at most one entry, and succeeds only after it has synced that and then
-   taken the sending lock.
+   them. `cancel` writes just one entry, and syncs it and takes the lock as `withdraw` does.
 10. **Missing servers.** A verdict's entry names each server that's left out, and none that's waited
     for. Each view that it rests on has had its waiting period on all the others. No later entry
-    takes a server off a story's list. Writing and replaying the entries, and that `status` prints
-    the list, are only tested, as are the log's lines about late servers.
-11. **The leader.** The leader is a candidate, and no other has a higher click rate in every position
-    where both were seen. The weights, the printed rates, and that there's a leader whenever there
-    should be, are only tested.
+    takes a server off a story's list.
+11. **The leader.** The leader is a candidate, and no other has a higher click rate in every
+    position where both were seen. That the weights and fair rates are those described above, and
+    that there's a leader whenever there should be, are only tested.
 12. **Choices stand.** Once a trial has ended, only an override, a `cancel` or the withdrawal of the
-    headline that stays changes it, and the worker records none of those. That a journal gives the
-    same choices when it's replayed, even an older one, is only tested.
-13. **Keeping the leader.** An entry for no clear difference names the leader by its own counts. One
-    that withdraws the headline that stayed names the leader by the journal's counts. The story then
-    keeps that headline if it's a candidate. Finding the candidates that a withdrawal leaves, and
-    that `report` shows those same counts, are only tested.
-14. **Rewording.** It gives that headline the trimmed words, and leaves the other words, the shares,
-    each standing, the trial's start and its result as they were. Its entry has no counts. It's
-    refused exactly in the cases given above, and no two headlines that could go on the page have
-    the same words. That the counting goes on undisturbed, and that the same words write nothing to
-    the journal, are only tested.
+    headline that stays changes it, and the worker records none of those.
+13. **Keeping the leader.** An entry for no clear difference names the leader by the counts in that
+    entry. One that withdraws the headline that stayed names the leader by the journal's counts. The
+    story then keeps that headline if it's a candidate. Finding the candidates that a withdrawal
+    leaves is only tested. A win doesn't go by the fair rates, so the headline that led can still be
+    retired.
+14. **Rewording.** A rewording gives that headline the trimmed words, and leaves the other words,
+    the shares, each standing, the trial's start and its result as they were. Its entry has no
+    counts. It's refused exactly if the number is unknown, the words are blank or another headline
+    that could go on the page has them, or they're listed as withdrawn and this headline isn't. No
+    two headlines that could go on the page have the same words. That no other words get onto the
+    withdrawn list, and that the counting goes on undisturbed, are only tested.
 15. **Newest words.** New words for a headline that has a share get a new version, which is marked
     to go first, and needs publishing until it's confirmed. Other rewordings make no version. Each
     request has the words that the journal has for its version. That it's really sent first, and
     after a crash, is only tested.
 
-A verdict's entry keeps no earlier counts in place of its own. It's recorded only once the worker
-has read as far as the earlier counts that it finds, or past both its own start and the trial's end.
-That those are the counts that `report` shows, and that the wait is no longer than that, are only
-tested.
+A restarted worker records a verdict only once it has read as far as any earlier counts that it
+finds, or past both its own start and the trial's end. Finding those counts, and that the wait is no
+longer than that, are only tested. It finds none in a counts.json that's missing or damaged.
 
-The counts that the worker takes for editors have only views that have had their waiting period on
+The worker takes new counts for editors only when every counted view has had its waiting period on
 every server that's waited for. Saving and reading them, the 10 s within which editors get them, and
 keeping them when a trial ends, are only tested.
 
@@ -197,8 +206,8 @@ Recovery is only tested. Simulations kill the worker and the commands, cut the p
 disk and the network, mostly with one fault at a time. They check that the counts come out exact,
 that a withdrawal which succeeded is obeyed from then on and isn't lost, that the pace and the limit
 are kept, and that the page ends up with the newest shares and words. Other tests give the servers
-wrong clocks and the publisher a rate limit, and suspend the worker. The limits above are the cases
-where a rule can still be broken.
+wrong clocks and the publisher a rate limit, and suspend the worker. The limits above are the known
+cases where a rule can still be broken.
 
 The journal is checked at run time. Each entry has to be one that its story accepts, both when it's
 written and when it's read.
