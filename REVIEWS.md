@@ -79,3 +79,68 @@ I saw each of these. They follow the written rules, but could hurt.
   journal silently undid a withdrawal, and the headline was sent again. A slow publisher acted on a
   headline 2 s after `withdraw` succeeded. With a server's clock 30 s ahead, a restart counted 1,000
   views from before the split. With every server silent, the trial didn't end.
+
+## 2027-01-09, of 1fddb66
+The code is the same as in the review above, so that one's bugs are still open. I ran the built
+program against pretend servers and a pretend publisher, on what that review didn't try.
+
+These held up:
+- Upgrades. Four earlier builds each ran 24 stories, with withdrawals, overrides and a failing
+  publisher. This build showed the same `status` in all 864 comparisons, and finished their trials.
+- Size. The counts were exact with 300 servers, and with 400 that each had a 14 MB page of backlog,
+  which took 1.9 GB. With a 368 MB journal, a command took 0.8 s.
+- Pages that are gzipped, chunked, or have a byte-order mark or repeated names. A publisher that
+  answers 103, 202 or 204, or gives Retry-After as a date. The token wasn't sent to any server.
+- A `withdraw` whose write is cut off at each byte, 30 `submit`s at once into a new folder,
+  withdrawals while the publisher hangs, and six signals to a busy worker.
+- Odd story ids and 64-bit positions across a restart, and durations of centuries.
+
+### Bugs, worst first
+1. **With some HTTPS publishers, a 200 never counts and a 429's Retry-After is ignored.**
+   - Input: `submit s A B`, and `run` with the default pace and an https `--publisher`, trusted by
+     `SSL_CERT_FILE`. It's Python's `http.server` behind `ssl`, and answers with just
+     `send_response(200)` and `end_headers()`. So it gives no Content-Length, and closes without
+     TLS's close_notify. curl reports 200 and exits with 0. In a second run, it answers 429 with
+     `Retry-After: 60`.
+   - Right: the trial starts, and the 429 is followed by 60 s with no request. README.md asks the
+     publisher only for a status, and says that "a version is confirmed exactly when the publisher
+     answers 2xx". NOTES.md says that a request is sent again "no sooner than the publisher's
+     Retry-After". Both hold for such answers over plain HTTP, or with close_notify.
+   - Seen: 10 requests in 21 s, in both runs. The story stayed "queued (not published yet)", so no
+     trial can ever start. The log says "not published, and will be sent again: responded with 200,
+     but its body only ended because the connection closed".
+   - Over plain HTTP, a 200, 429 or 503 whose body is cut short is treated in the same way, though
+     all of its headers arrived. So is a 429 whose body stalls.
+2. **A NaN in a field that isn't read shuts its server out if it's written `nan`, `-nan` or `-NaN`,
+   and the worse headline wins.**
+   - Input: the trial in bug 1 of the review above, with `"score":nan` in one of server 2's clicks
+     in place of the stray byte. C's `printf` writes `nan` and `-nan`, and Python's `str` `nan`.
+   - Right: "headline 2 won", as it is with `"score":NaN`. NOTES.md says that "a NaN in a field that
+     we don't read does no harm", and names no spelling.
+   - Seen: `server 2: can't read events: must be JSON`, and the server was never read past that
+     event. Then "headline 1 won", "judged without server 2", with 0 of 1000 clicked for headline 2.
+
+### For the owner to decide
+I saw each of these. They follow the written rules, or fall outside them, but could hurt.
+- **Should a server whose `until` goes back be reported?** Server 2's clock was 8 s ahead, well
+  within the minute allowed, and was then put right. The 300 clicks for headline 2 that it stamped
+  just afterward were never asked for. "headline 1 won", by 100 to 0, with no warning in `status` or
+  the log. The server did break its word, since its earlier `until` had covered that time.
+- **Should a withdrawal work after an older journal is restored?** I put back a copy from before one
+  `reword`, restarted the worker, and only then withdrew a headline. That reused version 3, which
+  the publisher rightly ignored. `status` showed it as withdrawn and published, but it stayed on the
+  page. The limit in README.md warns only of losing the withdrawals that the copy lacks.
+- **Should a story whose split is rejected keep its slot?** The publisher answered 422 to any
+  headline over 80 characters. Four stories had a short first headline and a long second one. Each
+  was accepted while queued, took a slot, and was still "starting" after 30 s, with a `--duration`
+  of 2 s. A good story behind them stayed queued.
+- **May a withdrawn winner give way to the clear loser?** Headline 1 was retired early, with 10%
+  clicked against headline 2's 20%. Then the story aged, clicks fell, and headline 2 got 2% until
+  headline 3 won. On `withdraw s 3`, headline 1 went up, with a fair rate of 10% against 5%. Fair
+  rates allow for position, but compare retired headlines over different times.
+- **Should README.md give the time limits, or should they be options?** A publisher that always
+  answered 200 after 5.5 s never had a story accepted. A server that always answered after 10.5 s
+  was left out, and the worse headline won without it.
+- **Should `"events": null` mean no events?** Go writes an empty list that way. Such a server counts
+  as silent whenever it's quiet. As the only server, it sent 2,000 views and then went quiet. None
+  was counted, and the trial didn't end. A page with `"more": null` is refused too.
