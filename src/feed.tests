@@ -29,6 +29,13 @@ test "a Latin-1 byte in one event doesn't block its page" {
     == [:advanced([:click(Click { story: "s", view: "v", at: 5 })], Moment.from_ms(9))]
 }
 
+test "a nan or a raw control byte in a field that isn't read does no harm" {
+  odd = each("nan", "-nan", "-NaN", "\"a\u{1}b\"", "\"a\tb\"", "\"a\nb\"", "\"a\u{0}b\"")
+  start = `{"until":9,"events":[{"type":"click","story":"s","view":"v","at":5,"score":`
+  expect reports([start + odd + `}]}`])
+    == [:advanced([:click(Click { story: "s", view: "v", at: 5 })], Moment.from_ms(9))]
+}
+
 // A letter, a byte beyond ASCII, or half of an emoji.
 type Piece = letter | high(HighByte) | half_pair
 type HighByte = u8 where it >= 0x80
