@@ -36,38 +36,113 @@ test "a nan or a raw control byte in a field that isn't read does no harm" {
     == [:advanced([:click(Click { story: "s", view: "v", at: 5 })], Moment.from_ms(9))]
 }
 
-// A letter, a byte beyond ASCII, or half of an emoji.
-type Piece = letter | high(HighByte) | half_pair
+// A part of a text. A lookalike would mean something outside one.
+type Piece = ascii(AsciiByte) | high(HighByte) | half_pair | lookalike(Lookalike)
+type AsciiByte = u8 where it < 0x80
 type HighByte = u8 where it >= 0x80
 
-fn Piece.written(self) -> List<u8> {
+table Lookalike | text: Str {
+  nan           | " nan,"
+  line_comment  | "//"
+  block_comment | "/*"
+  quote         | `"`
+  backslash     | `\`
+}
+
+fn Piece.meant(self) -> List<u8> {
   match self {
-    :letter => ['x']
+    :ascii(byte) => [byte]
     :high(byte) => [byte]
-    :half_pair => copy `\ud83d`.bytes
+    :half_pair => copy "\u{fffd}".bytes
+    :lookalike(word) => copy word.text.bytes
   }
+}
+
+// This server escapes only quotes and backslashes.
+fn Piece.written(self) -> List<u8> {
+  if self is :half_pair { return copy `\ud83d`.bytes }
+  @meant().replace(`\`, `\\`).replace(`"`, `\"`)
+}
+
+fn quoted(pieces: [Piece]) -> List<u8> {
+  concat([`"`, pieces.flat_map(piece => piece.written()), `"`])
 }
 
 test "whatever an event's texts hold, its page is read, and no view gets another id" (
   id: List<Piece>,
   note: List<Piece>,
 ) {
-  written_id = concat(["v", id.flat_map(piece => piece.written())])
+  whole_id = [Piece.ascii('v')] + id
   page = concat([
-    `{"until":9,"events":[{"type":"click","story":"s","at":5,"view":"`,
-    written_id,
-    `","note":"`,
-    note.flat_map(piece => piece.written()),
-    `"},{"type":"click","story":"s","at":5,"view":"next"}]}`,
+    `{"until":9,"events":[{"type":"click","story":"s","at":5,"view":`,
+    quoted(whole_id),
+    `,"note":`,
+    quoted(note),
+    `},{"type":"click","story":"s","at":5,"view":"next"}]}`,
   ])
 
   var ids: List<Text> = ["next"]
-  if written_id.utf8() is some(text) and not id.has(:half_pair) and not text.contains("\u{fffd}") {
-    ids.insert(0, text)
-  }
-
+  meant_id = whole_id.flat_map(piece => piece.meant())
+  if meant_id.utf8() is some(text) and not text.contains("\u{fffd}") { ids.insert(0, text) }
   clicks = ids.map(view => Event.click(Click { story: "s", view, at: 5 }))
   expect reports_of_bytes([page]) == [:advanced(clicks, Moment.from_ms(9))]
+}
+
+table Sign | text: Str {
+  unsigned | ""
+  plus     | "+"
+  minus    | "-"
+}
+
+type Word = nan | inf | infinity
+data NonNumber { sign: Sign, word: Word, is_capital: [Bool; 8] }
+
+fn NonNumber.written(self) -> List<u8> {
+  var letters = copy @word.name.bytes
+  for index, edit letter in letters {
+    if @is_capital[index] { letter = letter.upper_ascii() }
+  }
+
+  concat([@sign.text, letters])
+}
+
+// What a server puts in an event, in place of its time or in a field that isn't read.
+type Oddity = time(NonNumber) | score(NonNumber) | scores(NonNumber, NonNumber) | note(List<Piece>)
+
+fn Oddity.written(self) -> List<u8> {
+  match self {
+    :time(value) => concat([`"at":`, value.written()])
+    :score(value) => concat([`"score": `, value.written(), ` ,"at":5`])
+    :scores(low, high) => concat([`"at":5,"range":[`, low.written(), ",\n", high.written(), "]"])
+    :note(pieces) => concat([`"at":5,"note":`, quoted(pieces)])
+  }
+}
+
+// Each event is a click on the view that has its index as an id.
+fn page_with(oddities: [Oddity]) -> List<u8> {
+  events = List.filled_by(oddities.size, index => {
+    concat([`{"type":"click","story":"s","view":"`, "{index}\",", oddities[index].written(), `}`])
+  })
+
+  concat([`{"until":9,"events":[`, events.join([',']), `]}`])
+}
+
+test "an event is lost only to a NaN in one of its own fields that's read" (
+  oddities: List<Oddity>,
+) {
+  var clicks = List<Event>()
+  for index, oddity in oddities {
+    if oddity is not :time(_) {
+      clicks.push(:click(Click { story: "s", view: "{index}", at: 5 }))
+    }
+  }
+
+  expect reports_of_bytes([page_with(oddities)]) == [:advanced(clicks, Moment.from_ms(9))]
+}
+
+test "a page that isn't JSON in another way is refused" {
+  bad = each("nano", "1nan", "--inf", "-null", "-", "nan nan", "None", `{nan:1}`, `"\q"`, "\u{1}1")
+  expect reports([`{"until":9,"events":[{"score":nan,"other":` + bad + `}]}`]) is [:stalled(_)]
 }
 
 test "a page that's damaged, stands still, goes back or is from the future is no progress" {
