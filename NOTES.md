@@ -79,9 +79,10 @@ The owner has accepted the limits on these that README.md lists.
   before its view counts, and an earlier one may. One that's stamped at or after the end of the
   waiting period doesn't.
 - A malformed event is skipped and logged, and so is one whose view id isn't valid text or has
-  U+FFFD. A stray byte or a NaN in a field that we don't read does no harm.
+  U+FFFD. A raw control byte in a text is read as if it had been escaped, and a NaN or an infinity
+  as null. So either of those in a field that we read costs that event at most.
 - A server is treated as silent if its `until` doesn't move forward, its clock is over a minute
-  ahead, or its page isn't JSON in some other way. One failed request uses at most 11 s of
+  ahead, or its page is refused. One failed request uses at most 11 s of
   `--patience`. The log numbers servers in the order of their `--server` options.
 - `status` lists each server that a story was judged without once, lowest first, by its number in
   the run that gave the verdict. One that was back before the verdict gets no line, and nor does a

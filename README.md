@@ -107,6 +107,10 @@ list of shares.
 ## Limits
 - **Silent servers.** A verdict lacks the views and clicks of a server that was left out, so it may
   be wrong. While every server is silent, nothing is counted, and no trial ends by itself.
+- **A page that isn't JSON is refused,** and its server counts as silent until it sends a good one.
+  The exceptions are raw control bytes or invalid UTF-8 in a text, `nan`, `inf` or `infinity` as a
+  value, in any capitals and with either sign, and comments and trailing commas. Those do no harm in
+  a field that isn't read, and cost just that event, at most, in an event's other fields.
 - **The journal is trusted to be whole.** A withdrawal or a `cancel` is lost without warning, and
   its headlines are sent again, if the worker is started on an older copy of the journal, or if its
   last lines are cut off or zeroed, which looks like a crash. The same can follow from three faults

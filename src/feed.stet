@@ -3,6 +3,7 @@ import error
 import json { Json }
 import tasks
 import web
+import ./lenient
 
 pub const request_timeout = 10s
 const poll_interval = 1s
@@ -37,12 +38,8 @@ data Page { events: List<Event>, malformed: Size, until: Moment, has_more: Bool 
 // What one request brought: every event before a time, or else nothing for a while.
 pub type Report = advanced(List<Event>, until: Moment) | stalled(Duration)
 
-// A stray byte or a NaN in one event mustn't spoil the page, which would only be sent again.
 fn read_page(body: [u8], now: Moment) -> Page {
-  raw = json.decode<RawPage>(body) catch _ {
-    json.decode<RawPage>(json.make_strict(body.utf8_lossy(), :null))
-  }
-
+  raw = json.decode<RawPage>(body) catch _ { json.decode<RawPage>(lenient.mend(body)) }
   until = Moment.from_ms(raw.until)
   if until > now + max_skew { fail error.other("its clock is too far ahead") }
   events = raw.events.filter_map(event => event.decode<Event>() catch _ { none })

@@ -140,6 +140,13 @@ test "an event is lost only to a NaN in one of its own fields that's read" (
   expect reports_of_bytes([page_with(oddities)]) == [:advanced(clicks, Moment.from_ms(9))]
 }
 
+test "a comment, or a backslash before a control byte, doesn't hide the NaN that follows it" {
+  odd = each("/* \" */", "/*/ \" */", "// \"\n", "\"note\":\"\\\t\",")
+  start = `{"until":9,"events":[{"type":"click","story":"s","view":"v","at":5,`
+  expect reports([start + odd + `"score":nan}]}`])
+    == [:advanced([:click(Click { story: "s", view: "v", at: 5 })], Moment.from_ms(9))]
+}
+
 test "a page that isn't JSON in another way is refused" {
   bad = each("nano", "1nan", "--inf", "-null", "-", "nan nan", "None", `{nan:1}`, `"\q"`, "\u{1}1")
   expect reports([`{"until":9,"events":[{"score":nan,"other":` + bad + `}]}`]) is [:stalled(_)]
