@@ -121,6 +121,52 @@ test "a story that's canceled after a win keeps its counts" {
   })
 }
 
+test "a story that was canceled before has to be published again" {
+  lines = [
+    `{"at":"2027-01-09T09:00:00Z","story":"storm","action":{"submit":["Storm closes schools","No school today"]}}`,
+    `{"at":"2027-01-09T09:00:01Z","story":"storm","action":{"change":{"confirm":[1,"2027-01-09T09:00:01Z"]}}}`,
+    `{"at":"2027-01-09T09:00:01Z","story":"storm","action":{"change":"admit"}}`,
+    `{"at":"2027-01-09T09:00:03Z","story":"storm","action":{"change":{"confirm":[2,"2027-01-09T09:00:03Z"]}}}`,
+    `{"at":"2027-01-09T09:04:00Z","story":"storm","action":{"change":"cancel"}}`,
+    `{"at":"2027-01-09T09:04:02Z","story":"storm","action":{"change":{"confirm":[3,"2027-01-09T09:04:02Z"]}}}`,
+  ]
+  with_journal(lines, () => {
+    heading = "storm: editor's override, no headline is left"
+    headlines = "  1. withdrawn  Storm closes schools\n  2. withdrawn  No school today\n"
+    expect run_command("status storm") == CommandResult { stdout: "{heading}\n{headlines}" }
+    expect run_command("cancel storm") == CommandResult {}
+    expect run_command("status storm")
+      == CommandResult { stdout: "{heading} (not published yet)\n{headlines}" }
+  })
+}
+
+test "a story that's canceled with no headline left has to be published again" {
+  lines = [
+    `{"at":"2027-01-09T09:00:00Z","story":"fire","action":{"submit":["Fire at the docks","Docks ablaze"]}}`,
+    `{"at":"2027-01-09T09:00:01Z","story":"fire","action":{"change":{"confirm":[1,"2027-01-09T09:00:01Z"]}}}`,
+    `{"at":"2027-01-09T09:00:01Z","story":"fire","action":{"change":"admit"}}`,
+    `{"at":"2027-01-09T09:00:03Z","story":"fire","action":{"change":{"confirm":[2,"2027-01-09T09:00:03Z"]}}}`,
+    `{"at":"2027-01-09T09:10:00Z","story":"fire","action":{"change":{"retire":1}},"counts":[{"headline":1,"position":1,"views":5000,"clicks":100},{"headline":2,"position":1,"views":5000,"clicks":400}],"judged_without":[2]}`,
+    `{"at":"2027-01-09T09:10:02Z","story":"fire","action":{"change":{"confirm":[3,"2027-01-09T09:10:02Z"]}}}`,
+    `{"at":"2027-01-09T09:20:00Z","story":"fire","action":{"change":{"withdraw":1}}}`,
+    `{"at":"2027-01-09T09:20:05Z","story":"fire","action":{"change":{"withdraw":2}}}`,
+    `{"at":"2027-01-09T09:20:07Z","story":"fire","action":{"change":{"confirm":[4,"2027-01-09T09:20:07Z"]}}}`,
+  ]
+  with_journal(lines, () => {
+    expect run_command("cancel fire") == CommandResult {}
+    stdout = """
+      fire: editor's override, no headline is left (not published yet)
+        judged without server 2
+        1. withdrawn  Fire at the docks
+             position 1: 100 of 5000 clicked
+        2. withdrawn  Docks ablaze
+             position 1: 400 of 5000 clicked
+
+      """
+    expect run_command("status fire") == CommandResult { stdout }
+  })
+}
+
 test "a typo is put right in a running trial, which keeps its counts and its clock" {
   lines = [
     `{"at":"2027-01-08T09:00:00Z","story":"storm","action":{"submit":["Strom closes schools","No school today","Weather update"]}}`,

@@ -171,6 +171,29 @@ test "a request is sent again unless it's accepted, or clears a story that the s
   })
 }
 
+test "if a wrong address swallowed a cancel, the log says so, and canceling again clears the page" {
+  with_site(() => {
+    editor("submit storm A B")
+    first = start_worker()
+    wait(5s)
+    status = each(404, 410)
+    set_peer("publisher", :status(status))
+    editor("cancel storm")
+    wait(5s)
+    first.signal(:kill)
+    expect Peers.on_page("storm") == "A B"
+
+    set_peer("publisher", :ok)
+    editor("submit vote C D")
+    editor("cancel storm")
+    second = start_worker()
+    wait(3s)
+    expect Peers.on_page("storm") == "" and Peers.on_page("vote") == "nothing yet"
+    expect first.stderr().count("storm: the publisher's {status} counts as accepting") == 1
+    expect not second.stderr().contains("counts as accepting")
+  })
+}
+
 test "restarts don't get around the pace, and nothing confirmed is sent twice" {
   with_site(() => {
     for id in ["a", "b", "c"] { editor("submit {id} A B") }
