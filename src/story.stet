@@ -226,6 +226,15 @@ pub fn Story.after(self, change: Change, leader: Int? = none) -> Story fails Ref
       and every number in 1..=@texts.size { result.withdrawn.has(number) }
   }
 
+  // Whatever the publisher was thought to have, a cancel leaves an empty list to be sent first.
+  claim if change is :cancel {
+    succeeds
+      and result.shown().is_empty()
+      and result.version > @version
+      and result.needs_publishing()
+      and result.is_urgent()
+  }
+
   // Any headline can be given any words, unless they're blank, or could reach the page twice or
   // after their withdrawal.
   claim if change is :reword(number, words) {
