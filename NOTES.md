@@ -18,7 +18,8 @@ The owner has accepted the limits on these that README.md lists.
 7. Each trial ends with a winner, an editor's override or no clear difference, except that while
    every server is silent, no trial ends by itself.
 8. A story that the publisher has never accepted is never given a slot.
-9. Once `cancel` succeeds, none of that story's headlines is sent again, even after a crash.
+9. Once `cancel` succeeds, none of that story's headlines is sent again, and the publisher is sent
+   its empty list until it accepts it, even after a crash.
 10. A verdict that was made without a server always says so.
 11. A candidate never leads if another has a higher click rate in every position where both were
     seen.
@@ -71,8 +72,8 @@ The owner has accepted the limits on these that README.md lists.
   If `withdraw` can't tell within 30 s that the worker's request has ended, it exits with 3, and the
   withdrawal still stands. `cancel` does the same, and no request has only some of the headlines
   gone because of it. Both commands may be repeated.
-- Withdrawals, overrides and new words for a headline that has a share are published first. A
-  request that fails is sent again with the newest shares, and no sooner than the publisher's
+- Withdrawals, cancels, overrides and new words for a headline that has a share are published
+  first. A request that fails is sent again with the newest shares, and no sooner than the publisher's
   Retry-After. After a 429 the story keeps its place in line. After any other failure it goes to the
   back, and if it was an editor's decision, the story that has waited longest gets one turn.
 - Of two views with one id, the first to arrive counts. A click that's stamped up to two minutes

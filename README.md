@@ -115,6 +115,11 @@ list of shares.
   its headlines are sent again, if the worker is started on an older copy of the journal, or if its
   last lines are cut off or zeroed, which looks like a crash. The same can follow from three faults
   in a row: a writer is killed before its sync, the next sync fails, and the power is cut.
+- **A 404 from a wrong `--publisher` counts as accepting a `cancel`,** and so does a 410, since the
+  story may just be gone from the site. The headlines then stay on the page. The log says whenever
+  either status counts. Put the address right and `cancel` the story again: every `cancel` makes a
+  new version, which is sent first, even if no headline was left. So a story that an older journal
+  canceled when it had none left may be sent again.
 - **A restart forgets Retry-After,** so each restart may send one request too early.
 - **The publisher may act late** on a request that timed out, or whose worker was killed. A headline
   can then reach the page after `withdraw` or `cancel` succeeds, until the next version replaces it.
@@ -173,7 +178,9 @@ What's proved of each rule:
 8. **Rejected stories.** The worker gives a story a slot only if some version of it has been
    confirmed.
 9. **Canceling.** Any story can be canceled, which withdraws all of its headlines, so rule 3 covers
-   them. `cancel` writes just one entry, and syncs it and takes the lock as `withdraw` does.
+   them. `cancel` writes just one entry, and syncs it and takes the lock as `withdraw` does. Every
+   cancel makes a new version with an empty list, which is marked to go first, and needs publishing
+   until it's confirmed. That it's really sent first, and after a crash, is only tested.
 10. **Missing servers.** A verdict's entry names each server that's left out, and none that's waited
     for. Each view that it rests on has had its waiting period on all the others. No later entry
     takes a server off a story's list.

@@ -113,6 +113,32 @@ test "whatever fails, a story is canceled whole or not at all, and for good if t
   })
 }
 
+test "whatever fails, a second cancel that succeeded clears a page that the first one missed" {
+  set_time_limit(120s)
+  with_site(() => {
+    editor("submit storm good poor")
+    first = start_worker()
+    wait(3s)
+    set_peer("publisher", :status(404))
+    editor("cancel storm")
+    wait(2s)
+    first.signal(:kill)
+    expect Peers.on_page("storm") == "good"
+
+    set_peer("publisher", :ok)
+    result = simulate(() => {
+      var worker = start_worker()
+      result = run_command("cancel storm")
+      supervise(edit worker, 2.5s)
+      result
+    })
+
+    cut_power_and_restart()
+    wait(5s)
+    if result.exit_code == 0 { expect Peers.on_page("storm") == "" }
+  })
+}
+
 test "whatever fails, the publisher's pace is kept, and it ends up with the newest shares" {
   set_time_limit(120s)
   with_site(() => {

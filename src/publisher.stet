@@ -118,6 +118,11 @@ fn Sender.take_turn(edit self) -> Duration {
   answer = answer_of(update, result)
   @line.end_turn(id, @log.stories[id].is_urgent(), answer)
   if answer is :accepted {
+    if result.status() is some(status) and status is 404 | 410 {
+      advice: LogLine = "If the story is on the site, check --publisher and cancel it again"
+      Log.line("{id}: the publisher's {status} counts as accepting the empty list. {advice}")
+    }
+
     // This may start a trial, so the time is read while the journal is locked. With an earlier
     // time, the judge could already have dropped some of the trial's events.
     _ = @log.record(_ => {

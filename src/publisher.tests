@@ -189,7 +189,7 @@ test "if a wrong address swallowed a cancel, the log says so, and canceling agai
     second = start_worker()
     wait(3s)
     expect Peers.on_page("storm") == "" and Peers.on_page("vote") == "nothing yet"
-    expect first.stderr().count("storm: the publisher's {status} counts as accepting") == 1
+    expect first.stderr().count("\"storm\": the publisher's {status} counts as accepting") == 1
     expect not second.stderr().contains("counts as accepting")
   })
 }

@@ -40,10 +40,11 @@ pub type Story {
   pub readonly stage: Stage = :queued,
   // A trial keeps its slot until its split has left the page, which is a little after it ends.
   pub readonly holds_slot: Bool = false,
-  // This goes up whenever the headlines to show change, or their words do.
+  // This goes up whenever the headlines to show change, or their words do. It does at every cancel
+  // too, since a 404 from the wrong address may have counted as accepting the last one.
   pub readonly version: Int = 1,
   pub readonly confirmed_version: Int = 0,
-  // The first version that has the present shares. Any later ones only have new words.
+  // The first version that has the present shares. Any later ones reword or repeat them.
   pub readonly shares_version: Int = 1,
   // The version as of an editor's last decision.
   edited_version: Int = 0,
@@ -376,7 +377,7 @@ pub fn Story.after(self, change: Change, leader: Int? = none) -> Story fails Ref
 
   has_new_words = change is :reword(number, _) and @shown().has(number) and next.texts != @texts
   has_new_shares = next.shown() != @shown()
-  if has_new_words or has_new_shares { next.version += 1 }
+  if has_new_words or has_new_shares or change is :cancel { next.version += 1 }
   if has_new_shares { next.shares_version = next.version }
   if has_new_words or change is :withdraw(_) | :cancel | :override(_) {
     next.edited_version = next.version

@@ -88,7 +88,13 @@ test "at any stage, canceling is like withdrawing every headline, but makes just
   version = story.version + 1
   expect canceled
     == Story { ..one_by_one, version, shares_version: version, edited_version: version }
-  expect canceled.after(:cancel) == canceled
+  expect canceled.after(:cancel)
+    == Story { ..canceled, version: version + 1, edited_version: version + 1 }
+}
+
+test "canceling again while the empty list is being sent frees the slot, and sends it once more" {
+  story = trial_after([:cancel, :cancel, :confirm(3, noon)])
+  expect not story.holds_slot and story.needs_publishing() and story.is_urgent()
 }
 
 test "an older request that's accepted late leaves the newer shares to be sent" {
