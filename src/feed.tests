@@ -152,6 +152,11 @@ test "a page that isn't JSON in another way is refused" {
   expect reports([`{"until":9,"events":[{"score":nan,"other":` + bad + `}]}`]) is [:stalled(_)]
 }
 
+test "wherever a page is cut short, it doesn't count" (oddities: List<Oddity>) {
+  page = page_with(oddities)
+  for size in 0..page.size { expect read_page(page[..size], Clock.now()) fails _ }
+}
+
 test "a page that's damaged, stands still, goes back or is from the future is no progress" {
   bad = each(
     `{"events":[`,

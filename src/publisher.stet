@@ -76,6 +76,15 @@ fn Sender.take_turn(edit self) -> Duration {
   claim post.calls.size <= 1
   claim if succeeds and post called { result >= @pace }
 
+  // Whatever an answer's status, the next request waits for its Retry-After.
+  claim if succeeds {
+    after post(_, _, _) returned :response(response) {
+      any web.Response.retry_after(answer, _) returned requested {
+        answer == response and result >= (requested else @pace)
+      }
+    }
+  }
+
   // What's sent is a story's newest shares, as read from the journal under the sending lock.
   claim before Journal.refresh(_) { lock_sending(old @folder) returned _ }
   claim before post(_, update, _) {

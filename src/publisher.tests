@@ -90,11 +90,13 @@ test "a withdrawal that can't tell whether a request has ended says so, and stil
   })
 }
 
-test "the publisher's Retry-After is obeyed" {
+test "the publisher's Retry-After is obeyed, whatever the status" {
   with_site(() => {
-    limited = Behavior { response: :status(429), headers: [("retry-after", "20")] }
+    status = each(200, 404, 429, 503)
+    limited = Behavior { response: :status(status), headers: [("retry-after", "20")] }
     set_peer_behavior("publisher", limited)
-    editor("submit storm A B")
+    for id in ["storm", "vote"] { editor("submit {id} A B") }
+    if each(false, true) { editor("cancel storm") }
     since = checkpoint()
     _ = start_worker()
     wait(21s)

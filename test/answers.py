@@ -3,7 +3,7 @@
 
 The fake peers in src/ can only send whole answers. None of these sends TLS's close_notify.
 """
-import json, os, shutil, socket, ssl, subprocess, sys, tempfile, threading, time
+import gzip, json, os, shutil, socket, ssl, subprocess, sys, tempfile, threading, time
 from concurrent.futures import ThreadPoolExecutor
 from contextlib import contextmanager
 
@@ -84,14 +84,21 @@ ENDINGS = {
     "no length": [b"\r\n"],
     "cut short": [b"Content-Length: 9\r\n\r\nab"],
     "stalls": [b"Content-Length: 9\r\n\r\nab", 20],
+    "whole": [b"Content-Length: 2\r\n\r\n{}"],
+    "never closes": [b"\r\n", 20],
+    "no last chunk": [b"Transfer-Encoding: chunked\r\n\r\n2\r\nab\r\n"],
+    "bad chunk": [b"Transfer-Encoding: chunked\r\n\r\nzz\r\n"],
+    "huge": [b"\r\n", bytes(20 << 20)],
 }
 
 
-def check_publisher(scheme, ending, status):
-    """The first answer has that status and asks for 2 s, and the later ones are 200s."""
+def check_publisher(scheme, ending, status, pause=0):
+    """The first answer has that status and asks for 2 s, and the later ones are 200s. `pause` comes
+    between its status and its headers."""
     def answer(requests):
-        first = [b"HTTP/1.1 %d X\r\nRetry-After: 2\r\n" % status]
-        return (first if len(requests) == 1 else [b"HTTP/1.1 200 OK\r\n"]) + ENDINGS[ending]
+        if len(requests) > 1:
+            return [b"HTTP/1.1 200 OK\r\n", *ENDINGS[ending]]
+        return [b"HTTP/1.1 %d X\r\n" % status, pause, b"Retry-After: 2\r\n", *ENDINGS[ending]]
 
     with peer(scheme, answer) as (url, requests), peer("http", lambda _: []) as (server, _):
         with worker(url, server) as story:
@@ -102,23 +109,40 @@ def check_publisher(scheme, ending, status):
 
 
 def page():
-    return b'{"events":[],"until":%d}' % (time.time() * 1000)
+    return b'{"until":%d,"events":[{"score":nan}]}' % (time.time() * 1000)
 
 
-def check_whole_page(scheme):
+# The headers and body of a page, which is cut short by leaving off the end of the body.
+FORMS = {
+    "no length": lambda: (b"", page()),
+    "gzip": lambda: (b"Content-Encoding: gzip\r\n", gzip.compress(page())),
+    "length": lambda: (b"Content-Length: %d\r\n" % (len(page()) + 1), page() + b"\n"),
+}
+
+
+def check_server(scheme, form):
+    """Pages are cut short until the trial is overdue, and then they're whole."""
+    mended = threading.Event()
+
+    def answer(requests):
+        headers, body = FORMS[form]()
+        missing = 0 if mended.is_set() else 1 + len(requests) % 3
+        return [b"HTTP/1.0 200 OK\r\n" + headers + b"\r\n" + body[:len(body) - missing]]
+
     with peer("http", lambda _: [b"HTTP/1.1 204 OK\r\n\r\n"]) as (publisher, _):
-        with peer(scheme, lambda _: [b"HTTP/1.0 200 OK\r\n\r\n", page()]) as (server, _):
-            with worker(publisher, server) as story:
-                wait_for(lambda: story().startswith("s: no clear difference"))
+        with peer(scheme, answer) as (server, _), worker(publisher, server) as story:
+            wait_for(lambda: not story().startswith(("s: queued", "s: starting")))
+            time.sleep(7)
+            assert story().startswith("s: running"), "a page that was cut short counted"
+            mended.set()
+            wait_for(lambda: story().startswith("s: no clear difference"))
 
 
-CASES = [
-    (check_publisher, "https", "no length", 200),
-    (check_publisher, "https", "no length", 429),
-    (check_publisher, "http", "cut short", 200),
-    (check_publisher, "http", "stalls", 429),
-    (check_whole_page, "https"),
-]
+SCHEMES = ["http", "https"]
+CASES = [(check_server, scheme, form) for scheme in SCHEMES for form in FORMS] + [
+    (check_publisher, scheme, ending, status)
+    for scheme in SCHEMES for ending in ENDINGS for status in [200, 429, 503]]
+CASES += [(check_publisher, scheme, "stalls", 429, 0.5) for scheme in SCHEMES]
 
 with ThreadPoolExecutor(16) as pool:
     runs = [(check.__name__, case, pool.submit(check, *case)) for check, *case in CASES]
