@@ -29,6 +29,8 @@ The owner has accepted the limits on these that README.md lists.
     that `report` then shows.
 14. Rewording changes only a headline's words: never its counts, the shares or the trial's result.
 15. The page ends up with the newest words, even after a crash.
+16. A status whose headers arrived is always acted on, and so is its Retry-After.
+17. A control byte in an event's text, or a NaN as a value, never costs us another event.
 
 ## Other rules
 - Editors use the command on the worker's machine.
@@ -72,10 +74,11 @@ The owner has accepted the limits on these that README.md lists.
   If `withdraw` can't tell within 30 s that the worker's request has ended, it exits with 3, and the
   withdrawal still stands. `cancel` does the same, and no request has only some of the headlines
   gone because of it. Both commands may be repeated.
-- Withdrawals, cancels, overrides and new words for a headline that has a share are published
-  first. A request that fails is sent again with the newest shares, and no sooner than the publisher's
-  Retry-After. After a 429 the story keeps its place in line. After any other failure it goes to the
-  back, and if it was an editor's decision, the story that has waited longest gets one turn.
+- Withdrawals, cancels, overrides and new words for a headline that has a share are published first.
+  A request that fails is sent again with the newest shares. After a 429 the story keeps its place
+  in line. After any other failure it goes to the back, and if it was an editor's decision, the
+  story that has waited longest gets one turn.
+- A Retry-After holds up every story's requests, for up to a day, even if it comes with a 2xx.
 - Of two views with one id, the first to arrive counts. A click that's stamped up to two minutes
   before its view counts, and an earlier one may. One that's stamped at or after the end of the
   waiting period doesn't.

@@ -93,7 +93,8 @@ That has to be every event stamped from `from` up to, but not including, `until`
 the present. To stay under 16 MB, give an earlier `until` and set `more`. A view's id is unique in
 its story. Events may be repeated, and a click may be on another server than its view. A restarted
 worker asks again from two minutes before its oldest running trial began. A server's clock has to
-be within a minute of the worker's.
+be within a minute of the worker's. A page needs no Content-Length or close_notify, but one that's
+cut short never counts.
 
 **The publisher** takes `POST /shares`, with `PUBLISHER_TOKEN` as a bearer token if that's set:
 
@@ -102,7 +103,7 @@ be within a minute of the worker's.
 It has to keep each story's highest version, and answer 2xx even to an older or repeated one. If
 it's called too often, it has to answer 429, which is taken to be about every story. It may answer
 404 or 410 only for a story that isn't on the site, since either one counts as accepting an empty
-list of shares.
+list of shares. Only an answer's status and Retry-After are read, whatever becomes of its body.
 
 ## Limits
 - **Silent servers.** A verdict lacks the views and clicks of a server that was left out, so it may
@@ -120,7 +121,8 @@ list of shares.
   either status counts. Put the address right and `cancel` the story again: every `cancel` makes a
   new version, which is sent first, even if no headline was left. So a story that an older journal
   canceled when it had none left may be sent again.
-- **A restart forgets Retry-After,** so each restart may send one request too early.
+- **A restart forgets Retry-After,** so each restart may send one request too early. It's also lost if
+  the answer's headers are malformed or unfinished, though the status still counts.
 - **The publisher may act late** on a request that timed out, or whose worker was killed. A headline
   can then reach the page after `withdraw` or `cancel` succeeds, until the next version replaces it.
 - **The servers' stamps are believed.** A clock that's ahead can put up to a minute of views from
@@ -166,9 +168,10 @@ What's proved of each rule:
 6. **Publishing.** The worker sleeps for at least the pace before its first request, and between the
    end of each and the next. A story gets a new version whenever the headlines that have a share
    change, and needs publishing until that version is confirmed. Unless the journal fails, a version
-   is confirmed exactly when the publisher answers 2xx, or 404 or 410 to an empty list. That the
-   time really passes, that Retry-After is obeyed, that the shares are equal, and that every story
-   gets its turn, withdrawals first, is only tested.
+   is confirmed exactly when the HTTP client reports a 2xx, or a 404 or 410 to an empty list. The
+   pause that's chosen after any answer is at least its Retry-After. That the client reports every
+   answer whose headers arrived, that the pause is taken and the time really passes, that the shares
+   are equal, and that every story gets its turn, withdrawals first, is only tested.
 7. **Endings.** An ended trial stays ended, and the worker never changes its result or an editor's
    override. A retired headline stays out of the split, and a winner is the only headline left in
    the trial. "No clear difference" never comes before the last view's waiting period is over. Once

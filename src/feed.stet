@@ -79,7 +79,12 @@ pub fn Feed.poll(edit self, needed_from: Moment) -> Report {
 
 // Logs only the first of a run of failures.
 fn Feed.fetch(edit self, from: Moment) -> Page? {
-  request = web.Request { headers: [("accept", "application/json")], decompress: true }
+  request = web.Request {
+    headers: [("accept", "application/json")],
+    decompress: true,
+    allow_close_delimited: true,  // A page that's cut short isn't JSON, so it's still refused.
+  }
+
   page = read_page(@api.request("/events?from={from.ms()}", request).body, Clock.now()) catch e {
     if not @is_failing and not tasks.is_canceled() {
       Log.line("server {@number}: can't read events: {e}")

@@ -138,11 +138,11 @@ fn Sender.take_turn(edit self) -> Duration {
       now = Clock.now()
       Entry { at: now, story: id, action: :change(:confirm(update.version, now)) }
     })
-
-    return @pace
+  } else {
+    reason = system.unquoted_line(result.describe())
+    Log.line("{id}: not published, and will be sent again: {reason}")
   }
 
-  Log.line("{id}: not published, and will be sent again: {system.unquoted_line(result.describe())}")
   requested = if result is :response(response) { response.retry_after(Clock.now()) } else { none }
   max(@pace, requested else 0s)
 }
@@ -161,5 +161,12 @@ fn answer_of(update: Update, sent: web.SendResult) -> Answer {
 fn post(api: web.Client, update: Update, _lock: io.Lock) -> web.SendResult {
   claim web.Client.send.calls.size == 1
 
-  api.send("/shares", web.Request { method: "POST", body: :json(json.encode(update)) })
+  // This waits for all of the headers and none of the body. With `status_only` alone, a Retry-After
+  // that came over 100 ms after the status would be lost.
+  headers_only = web.Request { status_only: true, truncate_body: true, max_body: 0 }
+  api.send("/shares", web.Request {
+    ..headers_only,
+    method: "POST",
+    body: :json(json.encode(update)),
+  })
 }
