@@ -5,6 +5,9 @@
    the words of headlines that could still go on the page. But this would send a withdrawn headline
    out again under another number, against rule 3, so it's refused. The cost is that a
    headline that was withdrawn by mistake can't be brought back word for word.
+2. **Is an outage of every server an outage, if it's shorter than `--patience`?** It looks like one
+   step of the server that's back first, so it's counted as one. A server that stays silent
+   afterward is left out that much sooner.
 
 ## Rules that must always hold
 The owner has accepted the limits on these that README.md lists.
@@ -88,6 +91,9 @@ The owner has accepted the limits on these that README.md lists.
 - A server is treated as silent if its `until` doesn't move forward, its clock is over a minute
   ahead, or its page is refused. One failed request uses at most 11 s of
   `--patience`. The log numbers servers in the order of their `--server` options.
+- Silence counts in full across another server's steps, if they're shorter than `--patience`. Of a
+  longer pause, only the request that ends it counts. A server is left out only when a request to
+  it fails or brings nothing new, so one that's back by the other's next step isn't.
 - `status` lists each server that a story was judged without once, lowest first, by its number in
   the run that gave the verdict. One that was back before the verdict gets no line, and nor does a
   verdict in an older journal.

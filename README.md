@@ -46,8 +46,10 @@ published first, like other editors' decisions. They can't be blank, or the same
 story's headlines that could still go on the page, even a retired one. Nor can a headline that could
 go on the page take a withdrawn one's words.
 
-A server that's silent for longer than `--patience` is left out until it's back. If that was so at
-any of a story's verdicts (a retirement, a win or no clear difference), `status` says so for good:
+A server that's silent for longer than `--patience`, while another keeps moving forward, is left out
+until it's back. The other may move in steps that are shorter than `--patience`, which can add one
+step to the wait. If a server was left out at any of a story's verdicts (a retirement, a win or no
+clear difference), `status` says so for good:
 
     storm: no clear difference, headline 1 stays
       judged without server 2

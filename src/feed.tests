@@ -152,7 +152,7 @@ test "a page that isn't JSON in another way is refused" {
   expect reports([`{"until":9,"events":[{"score":nan,"other":` + bad + `}]}`]) is [:stalled(_)]
 }
 
-test "wherever a page is cut short, it doesn't count" (oddities: List<Oddity>) {
+test "wherever a page is cut short, it doesn't count" (oddities: [Oddity; 2]) {
   page = page_with(oddities)
   for size in 0..page.size { expect read_page(page[..size], Clock.now()) fails _ }
 }

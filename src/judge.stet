@@ -32,7 +32,7 @@ pub type Judge {
 }
 
 pub fn Judge.new(folder: Path, policy: Policy, server_count: Size) -> Judge {
-  servers = Progress.new(server_count, policy.patience)
+  servers = Progress.new(server_count, policy.patience, Clock.monotonic())
   Judge { folder, policy, log: Journal.new(folder), servers, started_at: Clock.now() }
 }
 
@@ -288,7 +288,7 @@ fn Judge.trim_early_clicks(edit self) {
 
 fn Judge.hear(edit self, server: Size, report: Report) {
   // A server's progress is only what it reported, and no event of a running trial is dropped.
-  claim before Progress.advance(_, index, reached) {
+  claim before Progress.advance(_, index, reached, _) {
     index == server and report is :advanced(_, until) and reached == until
   }
 
@@ -318,9 +318,9 @@ fn Judge.hear(edit self, server: Size, report: Report) {
         }
       }
 
-      @servers.advance(server, until)
+      @servers.advance(server, until, Clock.monotonic())
     }
-    :stalled(time) => @servers.stall(server, time)
+    :stalled(time) => @servers.stall(server, time, Clock.monotonic())
   }
 
   if @servers.is_left_out(server) != was_left_out {

@@ -79,10 +79,10 @@ test "a free slot goes to the first story submitted that the publisher has accep
   }
 }
 
-fn start_trial(headlines: List<Text>, server_count: Size) -> Judge {
+fn start_trial(headlines: List<Text>, server_count: Size, rules: Policy = policy) -> Judge {
   desk.submit("trials", "storm", headlines)
   accept("storm")
-  var judge = Judge.new("trials", policy, server_count)
+  var judge = Judge.new("trials", rules, server_count)
   judge.review([])
   accept("storm", Moment.from_ms(Clock.now().ms()))
   judge
@@ -127,7 +127,8 @@ data Round { source: ServerIndex, is_down: [Bool; 3], happening: Happening }
 test "status names just the servers that were left out at a verdict, whatever comes after" (
   rounds: List<Round>,
 ) {
-  var judge = start_trial(["A", "B", "C", "D"], 3), missed = Set<Int>()
+  impatient = Policy { ..policy, patience: 5s }  // This is less than a round.
+  var judge = start_trial(["A", "B", "C", "D"], 3, impatient), missed = Set<Int>()
   for round in rounds {
     var events = List<Event>()
     at = Clock.now()
@@ -135,7 +136,7 @@ test "status names just the servers that were left out at a verdict, whatever co
       :nothing => {}
       :loss(loser) => events = views(loser, 100, at) + views(4, 100, at) + clicks(4, 100, at)
       :time_up => _ = tasks.sleep(policy.duration)
-      :restart => judge = Judge.new("trials", policy, 3)
+      :restart => judge = Judge.new("trials", impatient, 3)
       :withdrawal(number) => desk.withdraw("trials", "storm", number)
       :override => desk.override("trials", "storm", 4) catch :was_withdrawn {}
       :cancel => desk.cancel("trials", "storm")

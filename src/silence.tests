@@ -114,8 +114,9 @@ test "however every server falls silent, and for however long, nobody is left ou
     wait(patience + 3s * excess)
     expect not worker.stderr().contains("left out")
 
-    // The second has nearly all of the patience in which to follow the first.
-    lag = patience - second.notice() - 3s
+    // The second has nearly all of the patience in which to follow the first. Once one is seen to
+    // move, the other's request that's still hanging uses up some of that.
+    lag = patience - max(first.notice(), second.notice()) - 3s
     if lag < 0s { return }
     come_back("views")
     wait(lag)
@@ -123,6 +124,17 @@ test "however every server falls silent, and for however long, nobody is left ou
     wait(Peers.step + 15s)
     expect not worker.stderr().contains("left out")
     expect status().starts_with("storm: no clear difference, headline 1 stays\n  1. ")
+  })
+}
+
+test "a server whose requests hang isn't taken to be moving" {
+  with_site(() => {
+    worker = start_trial(3s)
+    wait(3s)
+    fall_silent("views", :hang)
+    fall_silent("clicks", each(Silence.error, Silence.hang))
+    wait(1m)
+    expect not worker.stderr().contains("left out")
   })
 }
 
