@@ -1,4 +1,5 @@
 // These tests run the editors' commands on a simulated machine.
+import system
 import server/scenarios {
   CommandResult, check_all_or_nothing, check_concurrent, read_file, run_command, write_file,
 }
@@ -299,5 +300,45 @@ test "an older journal opens, though a story got its slot before anything was ac
       `{"at":"2027-01-08T09:00:01Z","story":"storm","action":{"change":"admit"}}` + "\n"
     )
     expect run_command("status").stdout.starts_with("storm: starting (not published yet)\n")
+  })
+}
+
+// An argument can have any bytes, and this is the form in which a program gets them.
+fn argument(bytes: [u8]) -> Text { system.decode_file_name(bytes) }
+
+test "a headline or a new story's id that's in Latin-1 is refused" {
+  with_story(() => {
+    before = read_file(journal_path)
+    cafe = argument(concat(["Caf", [0xe9]]))
+    command = each("reword storm 1 '{cafe} closes'", "submit vote A {cafe}", "submit {cafe} A B")
+    result = run_command(command)
+    expect result.exit_code == 1 and result.stderr.contains("UTF-8")
+    expect read_file(journal_path) == before
+  })
+}
+
+test "accents, other scripts and emoji are taken" {
+  with_story(() => {
+    expect run_command(`submit café "Café closes" "Last orders"`) == CommandResult {}
+    expect run_command(`reword café 2 "“閉店” 🙁"`) == CommandResult {}
+    stdout = """
+      café: queued (not published yet)
+        1. 100%       Café closes
+        2. 0%         “閉店” 🙁
+
+      """
+    expect run_command("status café") == CommandResult { stdout }
+  })
+}
+
+test "a story that an older journal has in Latin-1 can still be reworded and canceled" {
+  cafe = argument(concat(["Caf", [0xe9]]))
+  line = `{"at":"2027-01-08T09:00:00Z","story":"?","action":{"submit":["? closes","? shuts"]}}`
+  with_journal([line.replace("?", cafe)], () => {
+    expect run_command("reword {cafe} 1 'Café closes'") == CommandResult {}
+    expect run_command("status {cafe}").stdout.contains("1. 100%       Café closes")
+    expect run_command("reword {cafe} 2 '{cafe} shuts'").exit_code == 1
+    expect run_command("cancel {cafe}") == CommandResult {}
+    expect run_command("status").stdout.contains("no headline is left")
   })
 }

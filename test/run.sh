@@ -26,5 +26,8 @@ expect_text out '1. withdrawn  Storm closes schools'
 expect_exit 1 "$PROGRAM" override storm 1
 expect_text err 'that headline was withdrawn'
 
+expect_exit 1 "$PROGRAM" reword storm 2 "$(printf 'Caf\351 closes')"
+expect_text err UTF-8
+
 expect_exit 0 "$PROGRAM" --help
 expect_text out usage
