@@ -1,7 +1,9 @@
 // These tests run the real worker against the fake publisher in site.tests.
+import shlex
+import system
 import server/scenarios {
-  Behavior, Peers, checkpoint, main_host, peer_address, run_command, set_peer, set_peer_behavior,
-  wait,
+  Behavior, Peers, checkpoint, main_host, peer_address, read_file, run_command, set_peer,
+  set_peer_behavior, wait,
 }
 import ./main
 import ./publisher
@@ -218,5 +220,50 @@ test "a second worker, or one with a bad setting, doesn't start" {
     expect start_worker("--pace 1ms").wait_for_exit(1s) == 2
     expect start_worker("--publisher nonsense").wait_for_exit(1s) == 2
     expect first.exit_code() is none
+  })
+}
+
+// A lookalike is a real character, of those that stand for a stray byte in an argument.
+type Typed = character(NotNul) | stray(HighByte) | lookalike(HighByte)
+type NotNul = Char where Int(it) > 0
+type HighByte = u8 where it >= 0x80
+
+fn Typed.bytes(self) -> List<u8> {
+  match self {
+    :character(character) => copy "{character}".bytes
+    :stray(byte) => [byte]
+    :lookalike(byte) => copy "{Char.of(0x10_fe00 + u32(byte)) else panic("it's in range")}".bytes
+  }
+}
+
+type Place = reworded | first | second | id
+
+test "whatever bytes an editor gives, the page gets just those, or else nothing changes" (
+  typed: [Typed; 2],
+  place: Place,
+) {
+  with_site(() => {
+    bytes = concat(["<", typed.flat_map(one => one.bytes()), ">"])
+    argument = shlex.join([system.decode_file_name(bytes)])
+    if place is :reworded { editor("submit storm A B") }
+    before = read_file("trials/journal.jsonl")
+    result = run_command(match place {
+      :reworded => "reword storm 1 {argument}"
+      :first => "submit storm {argument} B"
+      :second => "submit storm A {argument}"
+      :id => "submit {argument} A B"
+    })
+
+    text = bytes.utf8() else {
+      expect result.exit_code == 1 and result.stderr.contains("UTF-8")
+      expect read_file("trials/journal.jsonl") == before
+      return
+    }
+
+    expect result.exit_code == 0
+    if place is :id { return }
+    _ = start_worker()
+    wait(5s)
+    expect Peers.on_page("storm") == if place is :second { "A {text}" } else { "{text} B" }
   })
 }
