@@ -40,6 +40,9 @@ for a refusal, 2 for a bad option and 3 for trouble with the files. `run` has th
 A story gets a slot only once the publisher has accepted it. So one with a mistyped id stays queued,
 and is sent again until it's canceled. Cancel a story that was taken down too, to free its slot.
 
+`submit` and `reword` refuse a headline that isn't UTF-8, and `submit` such a story id too. A story
+that an older build took like that is sent as before, until it's reworded or canceled.
+
 A reworded headline keeps its number, its standing and its counts, and the trial's clock runs on.
 **Its counts then cover both wordings.** If it has a share of the traffic, the new words are
 published first, like other editors' decisions. They can't be blank, or the same as another of the
@@ -139,8 +142,8 @@ Each update to a story's shares or words has a *version*, which is *confirmed* o
 records that the publisher accepted it.
 
 Several rules rely on these steps, which are only tested:
-- Passing on the options and arguments that you give, and writing the entry for an `override` or a
-  `reword`.
+- Passing on the options and arguments that you give, refusing those that aren't UTF-8, and writing
+  the entry for an `override` or a `reword`.
 - Writing each entry's line, reading it back and applying it to its story, even in an older journal.
 - Copying a trial's counts into its verdicts and counts.json. So it isn't proved that the counts
   which editors see, and which choose the leader, are the ones that rules 1 and 2 are about.

@@ -1,6 +1,7 @@
 // The command line. README.md describes each command.
 import cli
 import io
+import system
 import web
 import ./desk
 import ./feed
@@ -38,6 +39,11 @@ claim never uses journal.Journal.append except [run]
 claim never uses web.Client.send except [publisher.post, feed.Feed.fetch]
 claim never uses publisher.post except [publisher.Sender.take_turn]
 claim never uses publisher.Sender.take_turn except [publisher.run]
+
+// An argument comes with a private-use character in place of each byte that isn't UTF-8.
+fn as_typed(argument: Text) -> Text {
+  system.raw_name_bytes(argument).into_text() else fail story.Refusal.not_utf8
+}
 
 fn run(folder: Path, command: Command) {
   // Only the worker admits a story, and only to a free slot. No other entry takes one.
@@ -98,11 +104,14 @@ fn run(folder: Path, command: Command) {
 
   match command {
     :run(options) => worker.run(folder, options)
-    :submit(id, headlines) => desk.submit(folder, id, headlines)
+    :submit(id, headlines) => {
+      _ = as_typed(id)  // The other commands take any id, since an older journal may have it.
+      desk.submit(folder, id, headlines.map(as_typed))
+    }
     :withdraw(id, number) => desk.withdraw(folder, id, number)
     :cancel(id) => desk.cancel(folder, id)
     :override(id, number) => desk.override(folder, id, number)
-    :reword(id, number, text) => desk.reword(folder, id, number, text)
+    :reword(id, number, text) => desk.reword(folder, id, number, as_typed(text))
     :status(id) => io.write_stdout(desk.status(folder, id))
     :report(id) => io.write_stdout(desk.report(folder, id))
   }

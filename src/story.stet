@@ -25,6 +25,7 @@ pub table Refusal   | message: LogLine {
   story_exists      | "that story was already submitted"
   too_few_headlines | "a trial needs at least two headlines"
   blank_headline    | "a headline can't be blank"
+  not_utf8          | "a headline or a new story's id has to be UTF-8"
   repeated_headline | "two of the headlines are the same"
   no_such_headline  | "the story has no headline with that number"
   was_withdrawn     | "that headline was withdrawn"
