@@ -1,11 +1,7 @@
 # Notes
 
 ## Open questions
-1. **May `reword` give a withdrawn headline's words to another headline?** The ticket refuses only
-   the words of headlines that could still go on the page. But this would send a withdrawn headline
-   out again under another number, against rule 3, so it's refused. The cost is that a
-   headline that was withdrawn by mistake can't be brought back word for word.
-2. **Is an outage of every server an outage, if it's shorter than `--patience`?** It looks like one
+1. **Is an outage of every server an outage, if it's shorter than `--patience`?** It looks like one
    step of the server that's back first, so it's counted as one. A server that stays silent
    afterward is left out that much sooner.
 
