@@ -83,10 +83,10 @@ The owner has accepted the limits on these that README.md lists.
   waiting period doesn't.
 - A malformed event is skipped and logged, and so is one whose view id isn't valid text or has
   U+FFFD. A raw control byte in a text is read as if it had been escaped, and a NaN or an infinity
-  as null. So either of those in a field that we read costs that event at most.
+  as null. A stray byte in a field that we don't read does no harm.
 - A server is treated as silent if its `until` doesn't move forward, its clock is over a minute
-  ahead, or its page is refused. One failed request uses at most 11 s of
-  `--patience`. The log numbers servers in the order of their `--server` options.
+  ahead, or its page is refused. One failed request uses at most 11 s of `--patience`. The log
+  numbers servers in the order of their `--server` options.
 - Silence counts in full across another server's steps, if they're shorter than `--patience`. Of a
   longer pause, only the request that ends it counts. A server is left out only when a request to
   it fails or brings nothing new, so one that's back by the other's next step isn't.

@@ -157,7 +157,8 @@ What's proved of each rule:
    how long a click is kept if it comes before its trial begins, are only tested.
 2. **Waiting.** A view is counted only once its waiting period is over, by the clock and on every
    server that's still waited for. By the time of a verdict, every such view has been counted. The
-   servers are never all left out. How soon a silent one is left out is only tested.
+   servers are never all left out. How soon a silent one is left out, and that an outage of every
+   server leaves nobody out, is only tested.
 3. **Withdrawals.** Any of a story's headlines can be withdrawn, and no later entry undoes that.
    `withdraw` succeeds only after it has synced its entry to the disk, and then taken the lock that
    the worker sends under. The worker takes that lock before it reads the journal, and the update
@@ -212,6 +213,8 @@ What's proved of each rule:
     to go first, and needs publishing until it's confirmed. Other rewordings make no version. Each
     request has the words that the journal has for its version. That it's really sent first, and
     after a crash, is only tested.
+16. **Answers.** Rule 6 says what's proved of this.
+17. **Odd events.** That a control byte or a NaN costs no other event is only tested.
 
 A restarted worker records a verdict only once it has read as far as any earlier counts that it
 finds, or past both its own start and the trial's end. Finding those counts, and that the wait is no
