@@ -1,10 +1,5 @@
 # Notes
 
-## Open questions
-1. **Is an outage of every server an outage, if it's shorter than `--patience`?** It looks like one
-   step of the server that's back first, so it's counted as one. A server that stays silent
-   afterward is left out that much sooner.
-
 ## Rules that must always hold
 The owner has accepted the limits on these that README.md lists.
 
@@ -51,9 +46,11 @@ The owner has accepted the limits on these that README.md lists.
   far as the counts that `report` shows, or up to the time of a verdict in an older journal. Its own
   counts then replace them, even if they're smaller because a server is left out or the options have
   changed. A verdict always keeps the counts that it rests on.
-- If a restarted worker can't read counts.json, its verdicts wait until it has read up to its own
-  start. If a wrong clock dated the earlier counts in the future, they wait no longer than until it
-  has read both that far and to the trial's end, so that the trial still ends (rule 7).
+- If reading counts.json fails or takes over 1 s, a restarted worker's verdicts wait until it has
+  read up to its own start, and it leaves the file alone. A file that's read but is damaged counts
+  as missing, so they wait only for the last verdict's counts, and the worker replaces it.
+- If a wrong clock dated the earlier counts in the future, verdicts wait no longer than until the
+  worker has read both to its own start and to the trial's end, so that the trial still ends.
 - "counted at" stands still while the counting does, as when a silent server is waited for.
 - A command that ends a trial keeps the counts that `report` had just then. Nothing is added later.
 - Trouble with the fresh counts is logged, and changes no exit code. The last verdict's counts serve

@@ -112,15 +112,29 @@ list of shares. Only an answer's status and Retry-After are read, whatever becom
 
 ## Limits
 - **Silent servers.** A verdict lacks the views and clicks of a server that was left out, so it may
-  be wrong. While every server is silent, nothing is counted, and no trial ends by itself.
+  be wrong. While every server is silent, nothing is counted, and no trial ends by itself. An
+  outage of every server that's shorter than `--patience` counts against one that stays silent
+  afterward.
+- **A verdict doesn't say that malformed events were skipped,** or that a server's `until` went
+  back. Only the skipped events are in the log.
+- **With counts.json damaged or missing,** a restarted worker waits only for the last verdict's
+  counts, and may judge on part of a trial.
+- **Fair rates compare retired headlines over different times,** so a withdrawn winner can give way
+  to an early loser.
+- **The publisher has 5 s to answer, and a server has 10 s.** A slower answer is a failure.
 - **A page that isn't JSON is refused,** and its server counts as silent until it sends a good one.
   The exceptions are raw control bytes or invalid UTF-8 in a text, `nan`, `inf` or `infinity` as a
   value, in any capitals and with either sign, and comments and trailing commas. Those do no harm in
-  a field that isn't read, and cost just that event, at most, in an event's other fields.
+  a field that isn't read, and cost just that event, at most, in an event's other fields. A page with
+  `"events": null` is refused too.
 - **The journal is trusted to be whole.** A withdrawal or a `cancel` is lost without warning, and
   its headlines are sent again, if the worker is started on an older copy of the journal, or if its
   last lines are cut off or zeroed, which looks like a crash. The same can follow from three faults
   in a row: a writer is killed before its sync, the next sync fails, and the power is cut.
+- **After an older journal is restored,** a new withdrawal can reuse a version, and show as
+  published while the headline stays up.
+- **A story whose split is rejected keeps its slot.**
+- **One story's Retry-After holds up every story,** and withdrawals too.
 - **A 404 from a wrong `--publisher` counts as accepting a `cancel`,** and so does a 410, since the
   story may just be gone from the site. The headlines then stay on the page. The log says whenever
   either status counts. Put the address right and `cancel` the story again: every `cancel` makes a
