@@ -54,6 +54,8 @@ test "a command that's refused records nothing" {
     before = read_file(journal_path)
     expect run_command("submit storm A B") == refused("that story was already submitted")
     expect run_command("submit vote A") == refused("a trial needs at least two headlines")
+    expect run_command("submit vote 'Council votes' 'Tax goes up' ' Council votes '")
+      == refused("two of the headlines are the same")
     expect run_command("override storm 1") == refused("that headline was withdrawn")
     expect run_command("withdraw storm 4") == refused("the story has no headline with that number")
     expect run_command("withdraw vote 1") == refused("there's no such story")
