@@ -1,11 +1,10 @@
 // Gives slots to queued stories, passes the servers' events to the running trials, and records
 // their verdicts in the journal, where the publisher's task finds them. It also saves their counts.
-import json
 import system
 import ./desk
 import ./feed { Click, Event, Report }
-import ./fresh { FreshCounts, TrialCounts }
-import ./journal { Entry, Journal, Snapshot, Stories }
+import ./fresh { Keeper }
+import ./journal { Entry, Journal, Stories }
 import ./leader
 import ./ledger { Ledger }
 import ./progress { Progress }
@@ -18,22 +17,21 @@ const click_lead = feed.max_skew * 2
 pub data Policy { max_trials: Int, wait: Duration, duration: Duration, patience: Duration }
 
 pub type Judge {
-  folder: Path,
   policy: Policy,
   log: Journal,
   servers: Progress,
-  started_at: Moment,
+  counts_keeper: Keeper,
   trials: Map<Text, Trial> = Map(),
   // The recent clicks of each story whose trial is yet to run.
   early_clicks: Map<Text, List<Click>> = Map(),
   // When the last review began. A trial that has started since then may not be in `trials`.
   reviewed_at: Moment = Moment.epoch(),
-  is_failing_to_save: Bool = false,
 }
 
 pub fn Judge.new(folder: Path, policy: Policy, server_count: Size) -> Judge {
   servers = Progress.new(server_count, policy.patience, Clock.monotonic())
-  Judge { folder, policy, log: Journal.new(folder), servers, started_at: Clock.now() }
+  counts_keeper = Keeper.new(folder, started_at: Clock.now())
+  Judge { policy, log: Journal.new(folder), servers, counts_keeper }
 }
 
 // Returns the first story submitted that's ready for a slot, if there's one free.
@@ -86,7 +84,7 @@ pub fn Judge.review(edit self, reports: [(Size, Report)]) {
   // A verdict waits until its trial has caught up.
   claim before Journal.append(_, _, entry) {
     entry.is_admission()
-      or (last has_caught_up(_, _, id, running, _) returned true
+      or (last Keeper.has_caught_up(_, _, id, running) returned true
         and entry.story == id
         and entry.horizon == running.evidence.horizon)
   }
@@ -109,12 +107,12 @@ pub fn Judge.review(edit self, reports: [(Size, Report)]) {
 
   horizon = @servers.horizon(Clock.now())
   left_out = @servers.left_out()
-  (folder, started_at) = (@folder, @started_at)
+  keeper = @counts_keeper
   for id, edit running in @trials {
     running.settle(horizon)
     while decide(
       edit @log,
-      current => verdict_entry(folder, current, id, running, horizon, left_out, started_at),
+      current => verdict_entry(keeper, current, id, running, horizon, left_out),
     ) {}
   }
 
@@ -123,19 +121,18 @@ pub fn Judge.review(edit self, reports: [(Size, Report)]) {
 }
 
 fn verdict_entry(
-  folder: Path,
+  keeper: Keeper,
   log: Journal,
   id: Str,
   running: Trial,
   horizon: Moment,
   left_out: List<Int>,
-  started_at: Moment,
 ) -> Entry? {
   proved require horizon <= running.evidence.horizon and running.evidence.is_settled_to(horizon)
 
   item = log.stories[id]
   change = try running.verdict(item, horizon)
-  if not has_caught_up(folder, log, id, running, started_at) { return none }
+  if not keeper.has_caught_up(log, id, running) { return none }
   counts = running.counts()
   Entry {
     at: Clock.now(),
@@ -146,33 +143,6 @@ fn verdict_entry(
     judged_without: left_out,
     leader: if change is :expire { leader.leader_of(counts, item.candidates()) } else { none },
   }
-}
-
-// Returns true if the trial has been read as far as the counts that editors are shown. Those may be
-// an earlier worker's, which can't really have read past this one's start.
-fn has_caught_up(folder: Path, log: Journal, id: Str, running: Trial, started_at: Moment) -> Bool {
-  // It's never behind the newest counts that it finds, unless there's nothing more to read.
-  claim if result and running.evidence.horizon < max(started_at, running.deadline()) {
-    last FreshCounts.newest(_, _, story) returned shown
-      and story == id
-      and running.evidence.horizon >= (shown?.horizon else running.evidence.horizon)
-  }
-
-  // The wait has an end, whatever the file holds.
-  claim result or running.evidence.horizon < max(started_at, running.deadline())
-
-  reached = running.evidence.horizon
-
-  // Counts that a wrong clock dated in the future mustn't keep the trial from ending.
-  if reached >= max(started_at, running.deadline()) { return true }
-  saved = fresh.load(folder) catch e {
-    // An editor may well be able to read the file, unless it's damaged.
-    if e is not json.Error(_) and reached < started_at { return false }
-    FreshCounts {}
-  }
-
-  shown = saved.newest(log, id) else return true
-  reached >= shown.horizon
 }
 
 fn admission_entry(stories: Stories, max_trials: Int) -> Entry? {
@@ -193,47 +163,8 @@ fn decide(edit log: Journal, choose: fn(Journal) -> Entry?) -> Bool {
   true
 }
 
-// Saves the running trials' counts for the editors. Only the first of a run of failures is logged.
-pub fn Judge.save_counts(edit self) {
-  @update_counts_file() catch e {
-    if not replace(edit @is_failing_to_save, true) { Log.line("can't save the fresh counts: {e}") }
-    return
-  }
-
-  @is_failing_to_save = false
-}
-
-// A damaged file is replaced. One that can't be read is left, since it may have newer counts.
-fn Judge.update_counts_file(self) {
-  saved = fresh.load(@folder) catch json.Error(_) { FreshCounts {} }
-  var next = FreshCounts {}
-  for id, running in @trials {
-    if newest_counts(running, @servers, Clock.now(), saved.newest(@log, id)) is some(snapshot) {
-      next.trials[id] = TrialCounts { since: running.start, snapshot }
-    }
-  }
-
-  if next != saved { next.save(@folder) }
-}
-
-// The earlier counts stay while the trial catches up with them. They also keep their time if
-// nothing has moved, so that an editor can see that the counting is held up.
-fn newest_counts(running: Trial, servers: Progress, now: Moment, earlier: Snapshot?) -> Snapshot? {
-  // The counts never go back to an earlier point, and new ones lack no click that's on its way.
-  claim if earlier is some(shown) { result is some(next) and next.horizon >= shown.horizon }
-  claim result == earlier or every id: Text {
-    visit = running.evidence.visit(id)
-    not visit.is_counted
-      or (visit.view is some(view) and servers.is_read_to(view.at + running.evidence.wait))
-  }
-
-  if running.is_owed_clicks(servers.horizon(now)) { return earlier }
-  horizon = running.evidence.horizon
-  taken = Snapshot { at: now, horizon, counts: running.counts(), left_out: servers.left_out() }
-  shown = earlier else return taken
-  has_moved = Snapshot { ..taken, at: shown.at } != shown
-  if has_moved and horizon >= shown.horizon { taken } else { shown }
-}
+// Saves the running trials' counts for the editors.
+pub fn Judge.save_counts(edit self) { @counts_keeper.save(@log, @trials, @servers) }
 
 fn Judge.track_running_trials(edit self) {
   claim every id, item in @log.stories { @trials.has(id) == (item.stage is :running(_)) }

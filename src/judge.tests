@@ -281,7 +281,9 @@ test "a trial that an editor ends keeps its newest counts for good" {
   judge.save_counts()
   expect totals() == "5 of 100, 8 of 100, 9 of 100"
   judge.review_and_save([])
-  expect fresh.load("trials").trials.is_empty() and desk.report("trials", "storm") == ended
+  saved = fresh.load("trials")
+  expect saved.trouble is none and saved.counts.trials.is_empty()
+  expect desk.report("trials", "storm") == ended
 }
 
 test "withdrawing an editor's choice leaves the leader by the counts that were kept" {
@@ -358,7 +360,7 @@ test "if the file of counts can't be read, verdicts wait only until the worker's
 
 test "counts that are dated far in the future don't keep a trial from ending" {
   _ = count_close_race()
-  var saved = fresh.load("trials")
+  var saved = fresh.load("trials").counts
   saved.trials["storm"].snapshot.horizon += 24h * 365
   saved.save("trials")
   var judge = Judge.new("trials", policy, 1)
