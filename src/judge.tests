@@ -2,6 +2,7 @@ import io
 import sim
 import system { FakeDisk }
 import tasks
+import ./feed { Click, Event }
 
 with Fs, Disk, FileInfo, FileControl = FakeDisk.new()
 
@@ -38,10 +39,10 @@ test "a waiting story's clicks are kept only while its trial could need them" {
   judge.review([(0, :advanced(clicks.map(click => Event.click(click)), now))])
   _ = tasks.sleep(119s)
   judge.review([])
-  expect judge.early_clicks.values() == [[clicks[0]]]
+  expect judge.tracker.early_clicks.values() == [[clicks[0]]]
   if each(true, false) { desk.override("trials", "storm", 1) } else { _ = tasks.sleep(2s) }
   judge.review([])
-  expect judge.early_clicks.all((_, kept) => kept.is_empty())
+  expect judge.tracker.early_clicks.all((_, kept) => kept.is_empty())
 }
 
 type Id = a | b | c | d
