@@ -41,8 +41,7 @@ pub type Story {
   pub readonly stage: Stage = :queued,
   // A trial keeps its slot until its split has left the page, which is a little after it ends.
   pub readonly holds_slot: Bool = false,
-  // This goes up whenever the headlines to show change, or their words do. It does at every cancel
-  // too, since a 404 from the wrong address may have counted as accepting the last one.
+  // This goes up whenever the headlines to show change, or their words do, and at every cancel.
   pub readonly version: Int = 1,
   pub readonly confirmed_version: Int = 0,
   // The first version that has the present shares. Any later ones reword or repeat them.
@@ -155,14 +154,18 @@ pub fn Story.contenders(self) -> List<Int> {
 pub fn Story.candidates(self) -> List<Int> {
   claim every number: Int { result.has(number) == @is_candidate(number) }
 
-  contenders = @contenders()
-  if contenders.is_empty() { @not_withdrawn() } else { contenders }
+  @candidates_among(@not_withdrawn())
 }
 
 // Returns the candidates that would remain if that headline were withdrawn.
 pub fn Story.candidates_without(self, number: Int) -> List<Int> {
-  rivals = @rivals_of(number)
-  if rivals.is_empty() { @not_withdrawn().filter(other => other != number) } else { rivals }
+  @candidates_among(@not_withdrawn().filter(other => other != number))
+}
+
+// Retired headlines are candidates only if no others are left.
+fn Story.candidates_among(self, take numbers: List<Int>) -> List<Int> {
+  contenders = numbers.filter(number => not @retired.has(number))
+  if contenders.is_empty() { numbers } else { contenders }
 }
 
 fn Story.rivals_of(self, number: Int) -> List<Int> {
@@ -365,7 +368,7 @@ pub fn Story.after(self, change: Change, leader: Int? = none) -> Story fails Ref
     change is :confirm(version, _) and version == result.version
   }
 
-  var next = match change {
+  match change {
     :withdraw(number) => @after_withdrawal(number, leader)
     :cancel => @after_cancellation()
     :override(number) => @after_override(number)
@@ -375,16 +378,19 @@ pub fn Story.after(self, change: Change, leader: Int? = none) -> Story fails Ref
     :retire(number) => @after_retirement(number)
     :expire => @after_expiry(leader)
   }
+}
 
-  has_new_words = change is :reword(number, _) and @shown().has(number) and next.texts != @texts
-  has_new_shares = next.shown() != @shown()
-  if has_new_words or has_new_shares or change is :cancel { next.version += 1 }
-  if has_new_shares { next.shares_version = next.version }
-  if has_new_words or change is :withdraw(_) | :cancel | :override(_) {
-    next.edited_version = next.version
-  }
+// Gives the story a new version if its shares differ from the earlier story's.
+fn Story.versioned(take self, earlier: Story) -> Story {
+  if @shown() == earlier.shown() { return self }
+  version = @version + 1
+  Story { ..self, version, shares_version: version }
+}
 
-  next
+// Marks the present version as an editor's decision, which goes first until it's confirmed.
+fn Story.made_urgent(take self) -> Story {
+  edited_version = @version
+  Story { ..self, edited_version }
 }
 
 fn choose(candidates: [Int], leader: Int?) -> Int? {
@@ -404,20 +410,25 @@ fn Story.after_withdrawal(self, number: Int, leader: Int?) -> Story {
 
   fallback = choose(@candidates_without(number), leader)
   stage: Stage = if is_decided { :ended(:overridden(fallback)) } else { @stage }
+  withdrawn = @withdrawn.union(Set.of([number]))
   withdrawn_texts = @withdrawn_texts.union(Set.of([@texts[number - 1]]))
-  Story { ..self, withdrawn: @withdrawn.union(Set.of([number])), withdrawn_texts, stage }
+  Story { ..self, withdrawn, withdrawn_texts, stage }.versioned(self).made_urgent()
 }
 
 fn Story.after_cancellation(self) -> Story {
   withdrawn = @withdrawn.union(Set.of(@not_withdrawn()))
   withdrawn_texts = @withdrawn_texts.union(Set.of(@texts))
-  Story { ..self, withdrawn, withdrawn_texts, stage: :ended(:overridden(none)) }
+  next = Story { ..self, withdrawn, withdrawn_texts, stage: :ended(:overridden(none)) }
+
+  // There's a new version even if no headline was left, since a 404 from the wrong address may have
+  // counted as accepting the last one.
+  Story { ..next.versioned(self), version: @version + 1 }.made_urgent()
 }
 
 fn Story.after_override(self, number: Int) -> Story {
   if not @has_headline(number) { fail Refusal.no_such_headline }
   if @withdrawn.has(number) { fail Refusal.was_withdrawn }
-  Story { ..self, stage: :ended(:overridden(number)) }
+  Story { ..self, stage: :ended(:overridden(number)) }.versioned(self).made_urgent()
 }
 
 fn Story.after_rewording(self, number: Int, words: Str) -> Story {
@@ -436,14 +447,16 @@ fn Story.after_rewording(self, number: Int, words: Str) -> Story {
     fail Refusal.was_withdrawn
   }
 
+  changes_page = @shown().has(number) and text != @texts[number - 1]
   texts[number - 1] = text
-  Story { ..self, texts, withdrawn_texts }
+  next = Story { ..self, texts, withdrawn_texts }
+  if changes_page { Story { ..next, version: @version + 1 }.made_urgent() } else { next }
 }
 
 // This doesn't ask whether the story is ready, since older journals admit ones that weren't.
 fn Story.after_admission(self) -> Story {
   if @stage is not :queued { fail Refusal.out_of_turn }
-  Story { ..self, stage: :starting, holds_slot: true }
+  Story { ..self, stage: :starting, holds_slot: true }.versioned(self)
 }
 
 // The trial's clock starts once its split is on the page. Until then one headline had all the
@@ -460,13 +473,17 @@ fn Story.after_retirement(self, number: Int) -> Story {
   if @stage is not :running(_) or not @contenders().has(number) { fail Refusal.out_of_turn }
   others = @rivals_of(number)
   stage: Stage = if others is [last] { :ended(:winner(last)) } else { @stage }
-  Story { ..self, retired: @retired.union(Set.of([number])), stage }
+  Story { ..self, retired: @retired.union(Set.of([number])), stage }.versioned(self)
 }
 
 fn Story.after_expiry(self, leader: Int?) -> Story {
+  Story { ..self, stage: :ended(@outcome_at_expiry(leader)) }.versioned(self)
+}
+
+fn Story.outcome_at_expiry(self, leader: Int?) -> Outcome {
   claim never panics
 
   if @stage is not :running(_) { fail Refusal.out_of_turn }
   kept = choose(@contenders(), leader) else panic("a running trial has at least two contenders")
-  Story { ..self, stage: :ended(:no_clear_difference(kept)) }
+  :no_clear_difference(kept)
 }
