@@ -3,6 +3,8 @@
 import json { Json }
 import unicode
 
+part story_claims
+
 pub type Stage = queued | starting | running(since: Moment) | ended(Outcome)
 
 // Each outcome holds the headline that stays on the page. There's none if all were withdrawn.
@@ -215,158 +217,9 @@ pub fn Story.is_urgent(self) -> Bool { @confirmed_version < @edited_version }
 // Returns the story as it is after the change. If that calls for a headline to be chosen, it's
 // `leader`, or the first candidate if `leader` isn't one.
 pub fn Story.after(self, change: Change, leader: Int? = none) -> Story fails Refusal {
+  // The journal relies on these two. The rest are in story_claims.stet, by topic.
   claim if succeeds { result.follows(self) }
-
-  // Any headline can be withdrawn, and nothing undoes that. Only rewording changes a text.
-  claim if change is :withdraw(number) { succeeds == @has_headline(number) }
-  claim if succeeds and change is :withdraw(number) { result.withdrawn.has(number) }
-  claim if succeeds {
-    (change is :reword(_, _) or result.texts == @texts) and result.withdrawn.has_all(@withdrawn)
-  }
-
-  // Any story can be canceled, which withdraws all of its headlines.
-  claim if change is :cancel {
-    succeeds
-      and result.stage == :ended(:overridden(none))
-      and every number in 1..=@texts.size { result.withdrawn.has(number) }
-  }
-
-  // Whatever the publisher was thought to have, a cancel leaves an empty list to be sent first.
-  claim if change is :cancel {
-    succeeds
-      and result.shown().is_empty()
-      and result.version > @version
-      and result.needs_publishing()
-      and result.is_urgent()
-  }
-
-  // Any headline can be given any words, unless they're blank, or could reach the page twice or
-  // after their withdrawal.
-  claim if change is :reword(number, words) {
-    text = unicode.trim(words)
-    succeeds
-      == (@has_headline(number)
-        and not text.is_empty()
-        and (@withdrawn.has(number) or not @withdrawn_texts.has(text))
-        and every index, other in @texts {
-          index + 1 == number or @withdrawn.has(index + 1) or other != text
-        })
-  }
-
-  // Rewording changes only that headline's words.
-  claim if succeeds and change is :reword(number, words) {
-    every index, text in result.texts {
-      text == if index + 1 == number { unicode.trim(words) } else { @texts[index][..] }
-    }
-  }
-
-  claim if succeeds and change is :reword(_, _) {
-    result.shown() == @shown()
-      and result.stage == @stage
-      and result.holds_slot == @holds_slot
-      and identical(result.withdrawn, @withdrawn)
-      and identical(result.retired, @retired)
-  }
-
-  // New words are urgent if the headline has a share. Otherwise there's nothing new to publish.
-  claim if succeeds and change is :reword(number, words) {
-    if @shown().has(number) and @texts[number - 1] != unicode.trim(words) {
-      result.version > @version and result.needs_publishing() and result.is_urgent()
-    } else {
-      result.version == @version and result.is_urgent() == @is_urgent()
-    }
-  }
-
-  // The trial starts when the publisher accepts its split, whatever was reworded since.
-  claim if succeeds and @stage is :starting and change is :confirm(version, at) {
-    result.stage == if version >= @shares_version { Stage.running(at) } else { @stage }
-  }
-
-  // Only admission takes a slot.
   claim if succeeds and result.holds_slot { @holds_slot or change is :admit }
-
-  // A version counts as accepted only once it's confirmed, and from then on.
-  claim if succeeds {
-    result.confirmed_version
-      == if change is :confirm(version, _) {
-        max(version, @confirmed_version)
-      } else {
-        @confirmed_version
-      }
-  }
-
-  // A slot is freed exactly when the publisher has accepted the trial's ending.
-  claim if succeeds and @holds_slot {
-    result.holds_slot
-      != (@stage is :ended(_) and change is :confirm(version, _) and version >= @shares_version)
-  }
-
-  claim if succeeds {
-    result.shares_version
-      == if result.shown() == @shown() { @shares_version } else { result.version }
-  }
-
-  // A running trial is never started again. An ended one stays ended, and its result stands until
-  // an editor overrides it or withdraws its headline.
-  claim if succeeds and @stage is :running(_) {
-    result.stage == @stage or result.stage is :ended(_)
-  }
-
-  claim if succeeds and @stage is :ended(outcome) and result.stage != @stage {
-    result.stage is :ended(:overridden(_))
-      and (change is :override(_) | :cancel
-        or (change is :withdraw(number) and outcome.headline() == number))
-  }
-
-  // An editor can choose any headline that wasn't withdrawn.
-  claim if change is :override(number) {
-    succeeds == (@has_headline(number) and not @withdrawn.has(number))
-  }
-
-  claim if succeeds and change is :override(number) { result.stage == :ended(:overridden(number)) }
-
-  // The worker can give a verdict on any running trial, and on no other. Retirement is for good.
-  claim if change is :retire(number) {
-    succeeds == (@stage is :running(_) and @is_contender(number))
-  }
-
-  claim if change is :expire { succeeds == (@stage is :running(_)) }
-  claim if succeeds and change is :retire(number) { result.retired.has(number) }
-  claim if succeeds { result.retired.has_all(@retired) }
-
-  // Each ending has its own cause, and a winner is the only contender that's left.
-  claim if succeeds and change is :expire { result.stage is :ended(:no_clear_difference(_)) }
-  claim if succeeds and result.stage != @stage and result.stage is :ended(outcome) {
-    match outcome {
-      :winner(kept) => change is :retire(_)
-        and every number: Int { result.is_contender(number) == (number == kept) }
-      :no_clear_difference(kept) => change is :expire and result.is_contender(kept)
-      :overridden(_) => change is :withdraw(_) | :cancel | :override(_)
-    }
-  }
-
-  // When a headline has to be chosen, it's a candidate, and it's the leader if that's one.
-  claim if succeeds and (change is :expire or (change is :withdraw(gone) and @keeps(gone))) {
-    every number: Int {
-      (not result.keeps(number) or result.is_candidate(number))
-        and (leader != number or not result.is_candidate(number) or result.keeps(number))
-    }
-  }
-
-  // New shares get a new version, which needs publishing until that very version is confirmed.
-  claim if succeeds { result.version >= @version }
-  claim if succeeds and result.shown() != @shown() {
-    result.version > @version and result.needs_publishing()
-  }
-
-  // One version never stands for two wordings.
-  claim if succeeds and result.version == @version {
-    every number in @shown() { result.texts[number - 1] == @texts[number - 1] }
-  }
-
-  claim if succeeds and @needs_publishing() and not result.needs_publishing() {
-    change is :confirm(version, _) and version == result.version
-  }
 
   match change {
     :withdraw(number) => @after_withdrawal(number, leader)
