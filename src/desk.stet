@@ -1,12 +1,12 @@
 // The editors' commands. They work whether or not the worker is running.
 import error
 import io
-import printf
+import ./display
 import ./fresh
-import ./journal { Action, Count, Entry, Journal, Snapshot }
-import ./leader { FairRates }
+import ./journal { Action, Entry, Journal, Snapshot }
+import ./leader
 import ./publisher
-import ./story { Refusal, Story }
+import ./story { Refusal }
 
 fn record(folder: Path, id: Str, action: Action) {
   var log = Journal.new(folder)
@@ -102,11 +102,11 @@ pub fn status(folder: Path, only: Text?) -> Text {
   if only is some(id) {
     newest = refresh_with_counts(folder, edit log, id)
     item = log.stories.get(id) else fail Refusal.no_such_story
-    return describe(log, id, item, newest?.counts else [])
+    return display.status_text(log, id, item, newest?.counts else [])
   }
 
   log.refresh()
-  log.stories.map((id, item) => describe(log, id, item, [])).join("")
+  log.stories.map((id, item) => display.status_text(log, id, item, [])).join("")
 }
 
 // Describes one story with each headline's totals, and says which leads.
@@ -114,7 +114,7 @@ pub fn report(folder: Path, id: Str) -> Text {
   var log = Journal.new(folder)
   newest = refresh_with_counts(folder, edit log, id)
   item = log.stories.get(id) else fail Refusal.no_such_story
-  heading(log, id, item) + describe_totals(item, newest)
+  display.report_text(log, id, item, newest)
 }
 
 // Reads the journal, and returns the story's newest counts as of the same moment.
@@ -126,78 +126,4 @@ fn refresh_with_counts(folder: Path, edit log: Journal, id: Str) -> Snapshot? {
   })
 
   newest
-}
-
-pub fn describe_stage(stage: story.Stage) -> Text {
-  match stage {
-    :queued => "queued"
-    :starting => "starting"
-    :running(since) => "running since {since}"
-    :ended(:winner(number)) => "headline {number} won"
-    :ended(:overridden(some(number))) => "editor's override, headline {number} stays"
-    :ended(:overridden(none)) => "editor's override, no headline is left"
-    :ended(:no_clear_difference(number)) => "no clear difference, headline {number} stays"
-  }
-}
-
-fn describe(log: Journal, id: Str, item: Story, counts: [Count]) -> Text {
-  heading(log, id, item) + headline_lines(item, number => position_lines(counts, number))
-}
-
-fn describe_totals(item: Story, newest: Snapshot?) -> Text {
-  if newest is some(snapshot)
-      and snapshot.counts.any(count => count.views > 0 and item.has_headline(count.headline)) {
-    without = snapshot.left_out.sorted().map(number => ", without server {number}").join("")
-    rates = leader.fair_rates(snapshot.counts, item.candidates())
-    lines = headline_lines(item, number => total_line(snapshot.counts, number, rates))
-    return "  counted at {snapshot.at}{without}\n{lines}"
-  }
-
-  "  nothing counted\n" + headline_lines(item, _ => "")
-}
-
-fn heading(log: Journal, id: Str, item: Story) -> Text {
-  note = if item.needs_publishing() { " (not published yet)" } else { "" }
-  var lines = "{printf.replace_control_chars(id)}: {describe_stage(item.stage)}{note}\n"
-  if log.judged_without.get(id) is some(servers) {
-    for number in servers.keys().sorted() { lines.add("  judged without server {number}\n") }
-  }
-
-  lines
-}
-
-// Each headline's line is followed by what `details` returns for its number.
-fn headline_lines(item: Story, details: fn(Int) -> Text) -> Text {
-  var lines = ""
-  for index, text in item.texts {
-    number = index + 1
-    lines.add("  {number}. {standing(item, number).pad_end(9)}  ")
-    lines.add("{printf.replace_control_chars(text)}\n{details(number)}")
-  }
-
-  lines
-}
-
-fn position_lines(counts: [Count], number: Int) -> Text {
-  var lines = ""
-  for count in counts.filter(count => count.headline == number) {
-    lines.add("       position {count.position}: {count.clicks} of {count.views} clicked\n")
-  }
-
-  lines
-}
-
-fn total_line(counts: [Count], number: Int, rates: FairRates?) -> Text {
-  own = counts.filter(count => count.headline == number)
-  var line = "       {own.sum(count => count.clicks)} of {own.sum(count => count.views)} clicked"
-  if rates?.percentage(number) is some(rate) { line.add(", fair rate {rate}") }
-  if rates?.leader() == number { line.add(", leads") }
-  line + "\n"
-}
-
-fn standing(item: Story, number: Int) -> Text {
-  shown = item.shown()
-  if shown.has(number) { return "{(100.0 / F64(shown.size)).to_fixed(0)}%" }
-  if item.withdrawn.has(number) { return "withdrawn" }
-  if item.retired.has(number) { "retired" } else { "0%" }
 }

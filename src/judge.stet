@@ -1,7 +1,6 @@
 // Hears the servers, and records the trials' verdicts and the stories' admissions in the journal,
 // where the publisher's task finds them.
 import system
-import ./desk
 import ./feed { Report }
 import ./fresh { Keeper }
 import ./journal { Entry, Journal }
@@ -171,9 +170,7 @@ fn decide(edit log: Journal, choose: fn(Journal) -> Entry?) -> Bool {
   Entry { story: id, action, .. } = log.record(choose) else return false
   if action is :change(:retire(number)) { Log.line("{id}: retired headline {number}") }
   stage = log.stories[id].stage
-  if stage is not :running(_) {
-    Log.line("{id}: {system.unquoted_line(desk.describe_stage(stage))}")
-  }
+  if stage is not :running(_) { Log.line("{id}: {system.unquoted_line(stage.describe())}") }
 
   true
 }

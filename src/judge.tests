@@ -2,6 +2,7 @@ import io
 import sim
 import system { FakeDisk }
 import tasks
+import ./desk
 import ./feed { Click, Event }
 
 with Fs, Disk, FileInfo, FileControl = FakeDisk.new()

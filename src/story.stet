@@ -70,6 +70,18 @@ pub type Story {
     @is_contender(first) and any second: Int { second != first and @is_contender(second) }
   }
 
+pub fn Stage.describe(self) -> Text {
+  match self {
+    :queued => "queued"
+    :starting => "starting"
+    :running(since) => "running since {since}"
+    :ended(:winner(number)) => "headline {number} won"
+    :ended(:overridden(some(number))) => "editor's override, headline {number} stays"
+    :ended(:overridden(none)) => "editor's override, no headline is left"
+    :ended(:no_clear_difference(number)) => "no clear difference, headline {number} stays"
+  }
+}
+
 pub fn Outcome.headline(self) -> Int? {
   match self {
     :winner(number) | :no_clear_difference(number) => number
