@@ -3,55 +3,31 @@ import error
 import io
 import ./display
 import ./fresh
-import ./journal { Action, Entry, Journal, Snapshot }
+import ./journal { Entry, Journal }
 import ./leader
 import ./publisher
-import ./story { Refusal }
+import ./story { Change, Refusal }
 
-fn record(folder: Path, id: Str, action: Action) {
+fn record(folder: Path, decide: fn(Journal) -> Entry?) {
   var log = Journal.new(folder)
-  _ = log.record(current => {
-    if repeats_words(current, id, action) { return none }
-    final = if ends_trial(current, id, action) {
-      fresh.read_newest(folder, current, id)
-    } else {
-      none
-    }
-
-    Entry {
-      at: Clock.now(),
-      story: id,
-      action,
-      leader: successor(current, id, action),
-      fresh: final,
-    }
-  })
+  _ = log.record(decide)
 }
 
-fn repeats_words(log: Journal, id: Str, action: Action) -> Bool {
-  action is :change(:reword(number, words))
-    and log.stories.get(id) is some(item)
-    and item.has_words(number, words)
+// Returns the entry for an editor's change. One that ends a running trial keeps its newest counts.
+fn change_entry(folder: Path, log: Journal, id: Str, change: Change) -> Entry {
+  final = if ends_trial(log, id, change) { fresh.read_newest(folder, log, id) } else { none }
+  Entry { at: Clock.now(), story: id, action: :change(change), fresh: final }
 }
 
-fn ends_trial(log: Journal, id: Str, action: Action) -> Bool {
-  :change(change) = action else return false
+fn ends_trial(log: Journal, id: Str, change: Change) -> Bool {
   item = log.stories.get(id) else return false
   next = item.after(change) catch _ { return false }  // The journal gives the refusal.
   item.stage is :running(_) and next.stage is :ended(_)
 }
 
-// Returns the leader of the remaining candidates, if this withdraws the headline that stays.
-fn successor(log: Journal, id: Str, action: Action) -> Int? {
-  :change(:withdraw(number)) = action else return none
-  item = try log.stories.get(id)
-  if not item.keeps(number) { return none }
-  leader.leader_of((try log.snapshots.get(id)).counts, item.candidates_without(number))
-}
-
 pub fn submit(folder: Path, id: Str, headlines: List<Text>) {
   io.make_folders(folder)
-  record(folder, id, :submit(headlines))
+  record(folder, _ => Entry { at: Clock.now(), story: id, action: :submit(headlines) })
 }
 
 // Returns only when no request that has this headline is still being sent.
@@ -63,8 +39,19 @@ pub fn withdraw(folder: Path, id: Str, number: Int) {
     }
   }
 
-  record(folder, id, :change(:withdraw(number)))
+  record(folder, log => {
+    entry = change_entry(folder, log, id, :withdraw(number))
+    Entry { ..entry, leader: successor(log, id, number) }
+  })
+
   wait_for_request(folder)
+}
+
+// Returns the leader of the other candidates, if that headline is the one that stays.
+fn successor(log: Journal, id: Str, number: Int) -> Int? {
+  item = try log.stories.get(id)
+  if not item.keeps(number) { return none }
+  leader.leader_of((try log.snapshots.get(id)).counts, item.candidates_without(number))
 }
 
 // Withdraws all of the story's headlines. It takes one entry, so a crash can't leave some of them.
@@ -77,7 +64,7 @@ pub fn cancel(folder: Path, id: Str) {
     }
   }
 
-  record(folder, id, :change(:cancel))
+  record(folder, log => change_entry(folder, log, id, :cancel))
   wait_for_request(folder)
 }
 
@@ -89,18 +76,22 @@ fn wait_for_request(folder: Path) {
 }
 
 pub fn override(folder: Path, id: Str, number: Int) {
-  record(folder, id, :change(:override(number)))
+  record(folder, log => change_entry(folder, log, id, :override(number)))
 }
 
+// Records nothing if the headline already has those words.
 pub fn reword(folder: Path, id: Str, number: Int, words: Text) {
-  record(folder, id, :change(:reword(number, words)))
+  record(folder, log => {
+    if log.stories.get(id) is some(item) and item.has_words(number, words) { return none }
+    Entry { at: Clock.now(), story: id, action: :change(:reword(number, words)) }
+  })
 }
 
 // Describes one story with its counts, or else all of them without.
 pub fn status(folder: Path, only: Text?) -> Text {
   var log = Journal.new(folder)
   if only is some(id) {
-    newest = refresh_with_counts(folder, edit log, id)
+    newest = log.inspect(current => fresh.read_newest(folder, current, id))
     item = log.stories.get(id) else fail Refusal.no_such_story
     return display.status_text(log, id, item, newest?.counts else [])
   }
@@ -112,18 +103,7 @@ pub fn status(folder: Path, only: Text?) -> Text {
 // Describes one story with each headline's totals, and says which leads.
 pub fn report(folder: Path, id: Str) -> Text {
   var log = Journal.new(folder)
-  newest = refresh_with_counts(folder, edit log, id)
+  newest = log.inspect(current => fresh.read_newest(folder, current, id))
   item = log.stories.get(id) else fail Refusal.no_such_story
   display.report_text(log, id, item, newest)
-}
-
-// Reads the journal, and returns the story's newest counts as of the same moment.
-fn refresh_with_counts(folder: Path, edit log: Journal, id: Str) -> Snapshot? {
-  var newest: Snapshot? = none
-  _ = log.record(current => {
-    newest = fresh.read_newest(folder, current, id)
-    none
-  })
-
-  newest
 }

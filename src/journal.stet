@@ -83,26 +83,40 @@ fn Entry.snapshot(self) -> Snapshot? {
   Snapshot { at: @at, horizon, counts: try @counts, left_out: @judged_without else [] }
 }
 
-// Nothing is read until the first `refresh` or `record`.
+// Nothing is read until the first `refresh`, `inspect` or `record`.
 pub fn Journal.new(folder: Path) -> Journal { Journal { path: "{folder}/journal.jsonl" } }
 
 // Takes in what others have recorded.
-pub fn Journal.refresh(edit self) { _ = @record(_ => none) }
+pub fn Journal.refresh(edit self) { @bookmark = @lock_and_read().into_bookmark() }
+
+// Takes in what others have recorded, and calls `look` before anyone can record more.
+pub fn Journal.inspect<T: Owned>(edit self, look: fn(Journal) -> T) -> T {
+  appender = @lock_and_read()
+  seen = look(self)
+  @bookmark = appender.into_bookmark()
+  seen
+}
 
 // Takes in what others have recorded, and then records the entry that `decide` returns, if any.
 // Nobody else can record in between. Returns the entry once it's on the disk.
 pub fn Journal.record(edit self, decide: fn(Journal) -> Entry?) -> Entry? {
-  var log = io.open_appender(@path, @bookmark.take())
-  if log.change is :other and @end > 0 { fail Damage.rewritten }
-  if log.change is not :same { @catch_up(edit log) }
+  var appender = @lock_and_read()
   decision = decide(self)
-  if decision is some(entry) { @append(edit log, entry) }
-  @bookmark = log.into_bookmark()
+  if decision is some(entry) { @append(edit appender, entry) }
+  @bookmark = appender.into_bookmark()
   decision
 }
 
+// Reads the lines that are new. The journal is locked for as long as the result is kept.
+fn Journal.lock_and_read(edit self) -> io.Appender {
+  var appender = io.open_appender(@path, @bookmark.take())
+  if appender.change is :other and @end > 0 { fail Damage.rewritten }
+  if appender.change is not :same { @catch_up(edit appender) }
+  appender
+}
+
 // Every entry is written here, so a rule about this function's calls covers all that's recorded.
-fn Journal.append(edit self, edit log: io.Appender, entry: Entry) {
+fn Journal.append(edit self, edit appender: io.Appender, entry: Entry) {
   claim slots_taken(@stories)
     <= slots_taken(old @stories) + if entry.is_admission() { 1 } else { 0 }
 
@@ -112,15 +126,15 @@ fn Journal.append(edit self, edit log: io.Appender, entry: Entry) {
   }
 
   next = story_after(@stories, entry)
-  log.add("{json.encode(entry)}\n")
-  log.sync()
+  appender.add("{json.encode(entry)}\n")
+  appender.sync()
   @keep(entry, next)
-  (@line_count, @end) = (@line_count + 1, log.size)
+  (@line_count, @end) = (@line_count + 1, appender.size)
 }
 
-fn Journal.catch_up(edit self, edit log: io.Appender) {
+fn Journal.catch_up(edit self, edit appender: io.Appender) {
   var unread = List<u8>()
-  log.file.read_with(at: @end, piece => unread.extend(piece))
+  appender.file.read_with(at: @end, piece => unread.extend(piece))
   var rest = unread[..]
   while rest.cut('\n') is (line, some(after)) {
     // A power cut can leave zeros in the line that was being written, which nobody has acted on.
@@ -134,21 +148,21 @@ fn Journal.catch_up(edit self, edit log: io.Appender) {
   unended = rest.trim_end_chars("\u{0}")
   if unended.utf8() is some(text) and json.RawJson.read_json(text) is not none {
     @replay(unended)
-    log.cut_to(@end - 1)
-    end_line(edit log)
+    appender.cut_to(@end - 1)
+    end_line(edit appender)
   }
 
-  log.cut_to(@end)
+  appender.cut_to(@end)
 
   // A writer may have been killed before its sync. Acting on a line that a power cut then took back
   // would give one version number to two different sets of shares.
-  log.sync()
+  appender.sync()
 }
 
-fn end_line(edit log: io.Appender) {
+fn end_line(edit appender: io.Appender) {
   claim before io.Appender.add(_, added) { added == "\n".bytes }
 
-  log.add("\n")
+  appender.add("\n")
 }
 
 fn Journal.replay(edit self, line: [u8]) {
