@@ -9,8 +9,11 @@ pub type Outbox {
   rush_failed: Bool = false,
 }
 
-// `too_soon` is the publisher's rate limit, which says nothing about the story.
-pub type Answer = accepted | too_soon | failed
+pub type Answer =
+  | accepted
+  | not_on_site(status: Int)  // A 404 or 410 to an empty list, which counts as accepting it.
+  | too_soon                  // The publisher's rate limit, which says nothing about the story.
+  | failed
 
 pub fn Outbox.new() -> Outbox { Outbox {} }
 

@@ -120,38 +120,56 @@ fn Sender.take_turn(edit self) -> Duration {
   }
 
   lock = lock_sending(@folder, forever)
+  update = @next_update() else return idle_pause
+  sent = post(@api, update, lock)
+  @act_on_answer(update, sent)
+  pause_after(sent, @pace)
+}
+
+// Returns the newest shares of the story whose turn it is.
+fn Sender.next_update(edit self) -> Update? {
   @log.refresh()
-  id = @line.next(@log.stories) else return idle_pause
-  update = update_for(id, @log.stories[id])
-  result = post(@api, update, lock)
-  answer = answer_of(update, result)
+  id = try @line.next(@log.stories)
+  update_for(id, @log.stories[id])
+}
+
+fn Sender.act_on_answer(edit self, update: Update, sent: web.SendResult) {
+  id = update.story
+  answer = answer_of(update, sent)
   @line.end_turn(id, @log.stories[id].is_urgent(), answer)
-  if answer is :accepted {
-    if result.status() is some(status) and status is 404 | 410 {
+  match answer {
+    :accepted => @confirm(update)
+    :not_on_site(status) => {
       advice: LogLine = "If the story is on the site, check --publisher and cancel it again"
       Log.line("{id}: the publisher's {status} counts as accepting the empty list. {advice}")
+      @confirm(update)
     }
-
-    // This may start a trial, so the time is read while the journal is locked. With an earlier
-    // time, the judge could already have dropped some of the trial's events.
-    _ = @log.record(_ => {
-      now = Clock.now()
-      Entry { at: now, story: id, action: :change(:confirm(update.version, now)) }
-    })
-  } else {
-    reason = system.unquoted_line(result.describe())
-    Log.line("{id}: not published, and will be sent again: {reason}")
+    :too_soon | :failed => {
+      reason = system.unquoted_line(sent.describe())
+      Log.line("{id}: not published, and will be sent again: {reason}")
+    }
   }
+}
 
-  requested = if result is :response(response) { response.retry_after(Clock.now()) } else { none }
-  max(@pace, requested else 0s)
+// This may start a trial, so the time is read while the journal is locked. With an earlier time,
+// the judge could already have dropped some of the trial's events.
+fn Sender.confirm(edit self, update: Update) {
+  _ = @log.record(_ => {
+    now = Clock.now()
+    Entry { at: now, story: update.story, action: :change(:confirm(update.version, now)) }
+  })
+}
+
+fn pause_after(sent: web.SendResult, pace: Duration) -> Duration {
+  :response(response) = sent else return pace
+  max(pace, response.retry_after(Clock.now()) else 0s)
 }
 
 fn answer_of(update: Update, sent: web.SendResult) -> Answer {
   :response(response) = sent else return :failed
   if response.ok() { return :accepted }
   match response.status {
-    404 | 410 if update.shares.is_empty() => :accepted
+    404 | 410 if update.shares.is_empty() => :not_on_site(response.status)
     429 => :too_soon
     else => :failed
   }
