@@ -9,18 +9,23 @@ import ./publisher
 import ./story { Change, Refusal }
 
 fn record(folder: Path, decide: fn(Journal) -> Entry?) {
-  var log = Journal.new(folder)
-  _ = log.record(decide)
+  var journal = Journal.new(folder)
+  _ = journal.record(decide)
 }
 
 // Returns the entry for an editor's change. One that ends a running trial keeps its newest counts.
-fn change_entry(folder: Path, log: Journal, id: Str, change: Change) -> Entry {
-  final = if ends_trial(log, id, change) { fresh.read_newest(folder, log, id) } else { none }
+fn change_entry(folder: Path, journal: Journal, id: Str, change: Change) -> Entry {
+  final = if ends_trial(journal, id, change) {
+    fresh.read_newest(folder, journal, id)
+  } else {
+    none
+  }
+
   Entry { at: Clock.now(), story: id, action: :change(change), fresh: final }
 }
 
-fn ends_trial(log: Journal, id: Str, change: Change) -> Bool {
-  item = log.stories.get(id) else return false
+fn ends_trial(journal: Journal, id: Str, change: Change) -> Bool {
+  item = journal.stories.get(id) else return false
   next = item.after(change) catch _ { return false }  // The journal gives the refusal.
   item.stage is :running(_) and next.stage is :ended(_)
 }
@@ -39,19 +44,19 @@ pub fn withdraw(folder: Path, id: Str, number: Int) {
     }
   }
 
-  record(folder, log => {
-    entry = change_entry(folder, log, id, :withdraw(number))
-    Entry { ..entry, leader: successor(log, id, number) }
+  record(folder, journal => {
+    entry = change_entry(folder, journal, id, :withdraw(number))
+    Entry { ..entry, leader: successor(journal, id, number) }
   })
 
   wait_for_request(folder)
 }
 
 // Returns the leader of the other candidates, if that headline is the one that stays.
-fn successor(log: Journal, id: Str, number: Int) -> Int? {
-  item = try log.stories.get(id)
+fn successor(journal: Journal, id: Str, number: Int) -> Int? {
+  item = try journal.stories.get(id)
   if not item.keeps(number) { return none }
-  leader.leader_of((try log.snapshots.get(id)).counts, item.candidates_without(number))
+  leader.leader_of((try journal.snapshots.get(id)).counts, item.candidates_without(number))
 }
 
 // Withdraws all of the story's headlines. It takes one entry, so a crash can't leave some of them.
@@ -64,7 +69,7 @@ pub fn cancel(folder: Path, id: Str) {
     }
   }
 
-  record(folder, log => change_entry(folder, log, id, :cancel))
+  record(folder, journal => change_entry(folder, journal, id, :cancel))
   wait_for_request(folder)
 }
 
@@ -76,34 +81,34 @@ fn wait_for_request(folder: Path) {
 }
 
 pub fn override(folder: Path, id: Str, number: Int) {
-  record(folder, log => change_entry(folder, log, id, :override(number)))
+  record(folder, journal => change_entry(folder, journal, id, :override(number)))
 }
 
 // Records nothing if the headline already has those words.
 pub fn reword(folder: Path, id: Str, number: Int, words: Text) {
-  record(folder, log => {
-    if log.stories.get(id) is some(item) and item.has_words(number, words) { return none }
+  record(folder, journal => {
+    if journal.stories.get(id) is some(item) and item.has_words(number, words) { return none }
     Entry { at: Clock.now(), story: id, action: :change(:reword(number, words)) }
   })
 }
 
 // Describes one story with its counts, or else all of them without.
 pub fn status(folder: Path, only: Text?) -> Text {
-  var log = Journal.new(folder)
+  var journal = Journal.new(folder)
   if only is some(id) {
-    newest = log.inspect(current => fresh.read_newest(folder, current, id))
-    item = log.stories.get(id) else fail Refusal.no_such_story
-    return display.status_text(log, id, item, newest?.counts else [])
+    newest = journal.inspect(current => fresh.read_newest(folder, current, id))
+    item = journal.stories.get(id) else fail Refusal.no_such_story
+    return display.status_text(journal, id, item, newest?.counts else [])
   }
 
-  log.refresh()
-  log.stories.map((id, item) => display.status_text(log, id, item, [])).join("")
+  journal.refresh()
+  journal.stories.map((id, item) => display.status_text(journal, id, item, [])).join("")
 }
 
 // Describes one story with each headline's totals, and says which leads.
 pub fn report(folder: Path, id: Str) -> Text {
-  var log = Journal.new(folder)
-  newest = log.inspect(current => fresh.read_newest(folder, current, id))
-  item = log.stories.get(id) else fail Refusal.no_such_story
-  display.report_text(log, id, item, newest)
+  var journal = Journal.new(folder)
+  newest = journal.inspect(current => fresh.read_newest(folder, current, id))
+  item = journal.stories.get(id) else fail Refusal.no_such_story
+  display.report_text(journal, id, item, newest)
 }

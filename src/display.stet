@@ -5,13 +5,13 @@ import ./leader { FairRates }
 import ./story { Story }
 
 // Each headline is followed by its counts in each position.
-pub fn status_text(log: Journal, id: Str, item: Story, counts: [Count]) -> Text {
-  heading(log, id, item) + headline_lines(item, number => position_lines(counts, number))
+pub fn status_text(journal: Journal, id: Str, item: Story, counts: [Count]) -> Text {
+  heading(journal, id, item) + headline_lines(item, number => position_lines(counts, number))
 }
 
 // Each headline is followed by its totals and its fair rate.
-pub fn report_text(log: Journal, id: Str, item: Story, newest: Snapshot?) -> Text {
-  heading(log, id, item) + report_body(item, newest)
+pub fn report_text(journal: Journal, id: Str, item: Story, newest: Snapshot?) -> Text {
+  heading(journal, id, item) + report_body(item, newest)
 }
 
 fn report_body(item: Story, newest: Snapshot?) -> Text {
@@ -26,10 +26,10 @@ fn report_body(item: Story, newest: Snapshot?) -> Text {
   "  nothing counted\n" + headline_lines(item, _ => "")
 }
 
-fn heading(log: Journal, id: Str, item: Story) -> Text {
+fn heading(journal: Journal, id: Str, item: Story) -> Text {
   note = if item.needs_publishing() { " (not published yet)" } else { "" }
   var lines = "{printf.replace_control_chars(id)}: {item.stage.describe()}{note}\n"
-  if log.judged_without.get(id) is some(servers) {
+  if journal.judged_without.get(id) is some(servers) {
     for number in servers.keys().sorted() { lines.add("  judged without server {number}\n") }
   }
 

@@ -36,7 +36,7 @@ data RawPage is Json { events: List<json.RawJson>, until: Millis, more: Bool = f
 data Page { events: List<Event>, malformed: Size, until: Moment, has_more: Bool }
 
 // What one request brought: every event before a time, or else nothing for a while.
-pub type Report = advanced(List<Event>, until: Moment) | stalled(Duration)
+pub type PollResult = advanced(List<Event>, until: Moment) | stalled(Duration)
 
 fn read_page(body: [u8], now: Moment) -> Page {
   raw = json.decode<RawPage>(body) catch _ { json.decode<RawPage>(lenient.mend(body)) }
@@ -61,7 +61,7 @@ pub fn Feed.new(number: Int, api: web.Client, patience: Duration) -> Feed {
 }
 
 // Waits until it's time to ask again, and reads on, skipping anything before `needed_from`.
-pub fn Feed.poll(edit self, needed_from: Moment) -> Report {
+pub fn Feed.poll(edit self, needed_from: Moment) -> PollResult {
   began = Clock.monotonic()
   if not replace(edit @has_backlog, false) { _ = tasks.sleep(poll_interval) }
   if take @fetch(max(@reached, needed_from)) is some(page) and page.until > @reached {

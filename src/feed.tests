@@ -1,8 +1,8 @@
 import system { FakeLog }
 
-fn reports(bodies: [Text]) -> List<Report> { reports_of_bytes(bodies.map(body => copy body.bytes)) }
+fn polls(bodies: [Text]) -> List<PollResult> { polls_of_bytes(bodies.map(body => copy body.bytes)) }
 
-fn reports_of_bytes(bodies: [List<u8>]) -> List<Report> {
+fn polls_of_bytes(bodies: [List<u8>]) -> List<PollResult> {
   replies = bodies.map(body => web.SendResult.response(web.Response { status: 200, body }))
   var http = web.FakeHttp { replies }
   var feed = Feed.new(1, web.Client { site: web.site("https://server.example") }, 5m)
@@ -19,20 +19,20 @@ test "a malformed event is skipped, and the rest of its page is kept" {
     `{"type":"click","story":"s","view":"v","at":NaN}`,
   )
   good = `{"type":"click","story":"s","view":"v","at":5,"browser":"any"}`
-  expect reports(["\{\"events\":[{bad},{good}],\"until\":9\}"])
+  expect polls(["\{\"events\":[{bad},{good}],\"until\":9\}"])
     == [:advanced([:click(Click { story: "s", view: "v", at: 5 })], Moment.from_ms(9))]
 }
 
 test "a Latin-1 byte in one event doesn't block its page" {
   start = `{"until":9,"events":[{"type":"click","story":"s","view":"v","at":5,"city":"Z`
-  expect reports_of_bytes([concat([start, [0xfc], `rich"}]}`])])
+  expect polls_of_bytes([concat([start, [0xfc], `rich"}]}`])])
     == [:advanced([:click(Click { story: "s", view: "v", at: 5 })], Moment.from_ms(9))]
 }
 
 test "a nan or a raw control byte in a field that isn't read does no harm" {
   odd = each("nan", "-nan", "-NaN", "\"a\u{1}b\"", "\"a\tb\"", "\"a\nb\"", "\"a\u{0}b\"")
   start = `{"until":9,"events":[{"type":"click","story":"s","view":"v","at":5,"score":`
-  expect reports([start + odd + `}]}`])
+  expect polls([start + odd + `}]}`])
     == [:advanced([:click(Click { story: "s", view: "v", at: 5 })], Moment.from_ms(9))]
 }
 
@@ -85,7 +85,7 @@ test "whatever an event's texts hold, its page is read, and no view gets another
   meant_id = whole_id.flat_map(piece => piece.meant())
   if meant_id.utf8() is some(text) and not text.contains("\u{fffd}") { ids.insert(0, text) }
   clicks = ids.map(view => Event.click(Click { story: "s", view, at: 5 }))
-  expect reports_of_bytes([page]) == [:advanced(clicks, Moment.from_ms(9))]
+  expect polls_of_bytes([page]) == [:advanced(clicks, Moment.from_ms(9))]
 }
 
 table Sign | text: Str {
@@ -137,19 +137,19 @@ test "an event is lost only to a NaN in one of its own fields that's read" (
     }
   }
 
-  expect reports_of_bytes([page_with(oddities)]) == [:advanced(clicks, Moment.from_ms(9))]
+  expect polls_of_bytes([page_with(oddities)]) == [:advanced(clicks, Moment.from_ms(9))]
 }
 
 test "a comment, or a backslash before a control byte, doesn't hide the NaN that follows it" {
   odd = each("/* \" */", "/*/ \" */", "// \"\n", "\"note\":\"\\\t\",")
   start = `{"until":9,"events":[{"type":"click","story":"s","view":"v","at":5,`
-  expect reports([start + odd + `"score":nan}]}`])
+  expect polls([start + odd + `"score":nan}]}`])
     == [:advanced([:click(Click { story: "s", view: "v", at: 5 })], Moment.from_ms(9))]
 }
 
 test "a page that isn't JSON in another way is refused" {
   bad = each("nano", "1nan", "--inf", "-null", "-", "nan nan", "None", `{nan:1}`, `"\q"`, "\u{1}1")
-  expect reports([`{"until":9,"events":[{"score":nan,"other":` + bad + `}]}`]) is [:stalled(_)]
+  expect polls([`{"until":9,"events":[{"score":nan,"other":` + bad + `}]}`]) is [:stalled(_)]
 }
 
 test "wherever a page is cut short, it doesn't count" (oddities: [Oddity; 2]) {
@@ -164,7 +164,7 @@ test "a page that's damaged, stands still, goes back or is from the future is no
     `{"events":[],"until":8}`,
     `{"events":[],"until":200000000000000}`,
   )
-  expect reports([`{"events":[],"until":9}`, bad, `{"events":[],"until":10}`])
+  expect polls([`{"events":[],"until":9}`, bad, `{"events":[],"until":10}`])
     is [:advanced(_, _), :stalled(_), :advanced(_, _)]
 }
 

@@ -50,24 +50,24 @@ pub fn load(folder: Path) -> Reading {
 pub fn FreshCounts.save(self, folder: Path) { io.save(path_in(folder), json.encode(self)) }
 
 // Returns a story's newest counts. Once its trial has ended, those are the journal's.
-pub fn FreshCounts.newest(self, log: Journal, id: Str) -> Snapshot? {
-  claim if log.stories.get(id)?.stage is some(:ended(_)) { result == log.snapshots.get(id) }
+pub fn FreshCounts.newest(self, journal: Journal, id: Str) -> Snapshot? {
+  claim if journal.stories.get(id)?.stage is some(:ended(_)) { result == journal.snapshots.get(id) }
 
-  if @trials.get(id) is some(saved) and log.stories.get(id)?.stage == :running(saved.since) {
-    recorded = log.snapshots.get(id) else return saved.snapshot
+  if @trials.get(id) is some(saved) and journal.stories.get(id)?.stage == :running(saved.since) {
+    recorded = journal.snapshots.get(id) else return saved.snapshot
     if saved.snapshot.is_newer_than(recorded) { return saved.snapshot }
   }
 
-  log.snapshots.get(id)
+  journal.snapshots.get(id)
 }
 
 // Reads a story's newest counts for an editor. Call it while the journal is locked, since the
 // worker drops a trial from the file once it has ended.
-pub fn read_newest(folder: Path, log: Journal, id: Str) -> Snapshot? {
-  if log.stories.get(id)?.stage is not some(:running(_)) { return log.snapshots.get(id) }
+pub fn read_newest(folder: Path, journal: Journal, id: Str) -> Snapshot? {
+  if journal.stories.get(id)?.stage is not some(:running(_)) { return journal.snapshots.get(id) }
   saved = load(folder)
   if saved.trouble is some(trouble) { Log.line("can't read the fresh counts: {trouble}") }
-  saved.counts.newest(log, id)
+  saved.counts.newest(journal, id)
 }
 
 // The worker's side of the file. An earlier worker's counts can't really be from past `started_at`.
@@ -77,7 +77,7 @@ pub fn Keeper.new(folder: Path, started_at: Moment) -> Keeper { Keeper { folder,
 
 // Returns true if the trial has been read as far as the counts that editors are shown, which may be
 // an earlier worker's.
-pub fn Keeper.has_caught_up(self, log: Journal, id: Str, running: Trial) -> Bool {
+pub fn Keeper.has_caught_up(self, journal: Journal, id: Str, running: Trial) -> Bool {
   // It's never behind the newest counts that it finds, unless there's nothing more to read.
   claim if result and running.evidence.horizon < max(@started_at, running.deadline()) {
     last FreshCounts.newest(_, _, story) returned shown
@@ -94,13 +94,13 @@ pub fn Keeper.has_caught_up(self, log: Journal, id: Str, running: Trial) -> Bool
   if reached >= max(@started_at, running.deadline()) { return true }
   saved = load(@folder)
   if saved.trouble is some(:unreadable(_)) and reached < @started_at { return false }
-  shown = saved.counts.newest(log, id) else return true
+  shown = saved.counts.newest(journal, id) else return true
   reached >= shown.horizon
 }
 
 // Saves the running trials' counts. Only the first of a run of failures is logged.
-pub fn Keeper.save(edit self, log: Journal, trials: Map<Text, Trial>, servers: Progress) {
-  update_file(@folder, log, trials, servers) catch e {
+pub fn Keeper.save(edit self, journal: Journal, trials: Map<Text, Trial>, servers: Progress) {
+  update_file(@folder, journal, trials, servers) catch e {
     if not replace(edit @is_failing_to_save, true) { Log.line("can't save the fresh counts: {e}") }
     return
   }
@@ -108,12 +108,12 @@ pub fn Keeper.save(edit self, log: Journal, trials: Map<Text, Trial>, servers: P
   @is_failing_to_save = false
 }
 
-fn update_file(folder: Path, log: Journal, trials: Map<Text, Trial>, servers: Progress) {
+fn update_file(folder: Path, journal: Journal, trials: Map<Text, Trial>, servers: Progress) {
   saved = load(folder)
   if saved.trouble is some(:unreadable(e)) { fail e }
   var next = FreshCounts {}
   for id, running in trials {
-    earlier = saved.counts.newest(log, id)
+    earlier = saved.counts.newest(journal, id)
     if counts_to_save(running, servers, Clock.now(), earlier) is some(snapshot) {
       next.trials[id] = TrialCounts { since: running.start, snapshot }
     }

@@ -1,9 +1,9 @@
 // Hears the servers, and records the trials' verdicts and the stories' admissions in the journal,
 // where the publisher's task finds them.
 import system
-import ./feed { Report }
+import ./feed { PollResult }
 import ./fresh { Keeper }
-import ./journal { Entry, Journal }
+import ./journal { Entry, Journal, slots_taken }
 import ./leader
 import ./ledger { Ledger }
 import ./progress { Progress }
@@ -15,7 +15,7 @@ pub data Policy { max_trials: Int, wait: Duration, duration: Duration, patience:
 
 pub type Judge {
   max_trials: Int,
-  log: Journal,
+  journal: Journal,
   servers: Progress,
   tracker: Tracker,
   keeper: Keeper,
@@ -27,27 +27,27 @@ pub fn Judge.new(folder: Path, policy: Policy, server_count: Size) -> Judge {
 
   Judge {
     max_trials: policy.max_trials,
-    log: Journal.new(folder),
+    journal: Journal.new(folder),
     servers: Progress.new(server_count, policy.patience, Clock.monotonic()),
     tracker: Tracker.new(policy.duration, policy.wait),
     keeper: Keeper.new(folder, started_at: Clock.now()),
   }
 }
 
-// Takes in the servers' reports, each with its server's index, and acts on all that's known.
-pub fn Judge.review(edit self, reports: [(Size, Report)]) {
-  // Each report is heard, by all the trials that the journal has.
+// Takes in what the polls brought, each with its server's index, and acts on all that's known.
+pub fn Judge.review(edit self, polls: [(Size, PollResult)]) {
+  // Each poll is heard, by all the trials that the journal has.
   claim before Tracker.follow(_, stories, _) {
-    any Journal.refresh(log) returned _ { identical(stories, log.stories) }
+    any Journal.refresh(journal) returned _ { identical(stories, journal.stories) }
   }
 
-  claim before Judge.hear(_, server, report) {
-    Tracker.follow returned _ and reports.get(Judge.hear.calls.size) == (server, report)
+  claim before Judge.hear(_, server, poll) {
+    Tracker.follow returned _ and polls.get(Judge.hear.calls.size) == (server, poll)
   }
 
   // Only then are the trials settled, and never past the clock or a server that's waited for.
   claim before Progress.horizon(_, now) {
-    last Clock.now returned now and Judge.hear.calls.size == reports.size
+    last Clock.now returned now and Judge.hear.calls.size == polls.size
   }
 
   claim before Ledger.settle(_, horizon) { last Progress.horizon(_, _) returned horizon }
@@ -62,7 +62,7 @@ pub fn Judge.review(edit self, reports: [(Size, Report)]) {
   claim before Journal.append(recorded, _, entry) {
     entry.action is :change(:retire(_) | :expire)
       or (entry.is_admission()
-        and journal.slots_taken(recorded.stories) < old @max_trials
+        and slots_taken(recorded.stories) < old @max_trials
         and recorded.stories.get(entry.story) is some(item)
         and item.confirmed_version > 0)
   }
@@ -95,34 +95,36 @@ pub fn Judge.review(edit self, reports: [(Size, Report)]) {
   }
 
   began = Clock.now()
-  @log.refresh()  // This comes first, since the reports may have events of a trial that just began.
-  @tracker.follow(@log.stories, as_of: began)
-  for (server, report) in reports { @hear(server, report) }
+
+  // This comes first, since the polls may have events of a trial that just began.
+  @journal.refresh()
+  @tracker.follow(@journal.stories, as_of: began)
+  for (server, poll) in polls { @hear(server, poll) }
 
   horizon = @servers.horizon(Clock.now())
   @tracker.settle(horizon)
   left_out = @servers.left_out()
   for id, running in @tracker.trials {
-    give_verdicts(edit @log, SettledTrial { id, running, horizon, left_out }, @keeper)
+    give_verdicts(edit @journal, SettledTrial { id, running, horizon, left_out }, @keeper)
   }
 
-  fill_slots(edit @log, @max_trials)
+  fill_slots(edit @journal, @max_trials)
 }
 
-fn Judge.hear(edit self, server: Size, report: Report) {
+fn Judge.hear(edit self, server: Size, poll: PollResult) {
   // A server's progress is only what it reported, and no event that a trial needs is dropped.
   claim before Progress.advance(_, index, reached, _) {
-    index == server and report is :advanced(_, until) and reached == until
+    index == server and poll is :advanced(_, until) and reached == until
   }
 
-  claim if report is :advanced(events, _) {
-    every event in events { @tracker.has_kept(@log.stories, event) }
+  claim if poll is :advanced(events, _) {
+    every event in events { @tracker.has_kept(@journal.stories, event) }
   }
 
   was_left_out = @servers.is_left_out(server)
-  match report {
+  match poll {
     :advanced(events, until) => {
-      @tracker.add(@log.stories, events)
+      @tracker.add(@journal.stories, events)
       @servers.advance(server, until, Clock.monotonic())
     }
     :stalled(time) => @servers.stall(server, time, Clock.monotonic())
@@ -138,15 +140,15 @@ fn Judge.hear(edit self, server: Size, report: Report) {
 type SettledTrial { id: Str, running: read Trial, horizon: Moment, left_out: [Int] }
   claim @horizon <= @running.evidence.horizon and @running.evidence.is_settled_to(@horizon)
 
-fn give_verdicts(edit log: Journal, settled: SettledTrial, keeper: Keeper) {
-  while decide(edit log, current => verdict_entry(current, settled, keeper)) {}
+fn give_verdicts(edit journal: Journal, settled: SettledTrial, keeper: Keeper) {
+  while decide(edit journal, current => verdict_entry(current, settled, keeper)) {}
 }
 
-fn verdict_entry(log: Journal, settled: SettledTrial, keeper: Keeper) -> Entry? {
+fn verdict_entry(journal: Journal, settled: SettledTrial, keeper: Keeper) -> Entry? {
   SettledTrial { id, running, horizon, left_out } = settled
-  item = log.stories[id]
+  item = journal.stories[id]
   change = try running.verdict(item, horizon)
-  if not keeper.has_caught_up(log, id, running) { return none }
+  if not keeper.has_caught_up(journal, id, running) { return none }
   counts = running.counts()
   Entry {
     at: Clock.now(),
@@ -159,24 +161,24 @@ fn verdict_entry(log: Journal, settled: SettledTrial, keeper: Keeper) -> Entry? 
   }
 }
 
-fn fill_slots(edit log: Journal, max_trials: Int) {
-  while decide(edit log, current => slots.admission_entry(current.stories, max_trials)) {}
+fn fill_slots(edit journal: Journal, max_trials: Int) {
+  while decide(edit journal, current => slots.admission_entry(current.stories, max_trials)) {}
 }
 
 // Records the entry that `choose` returns, if any. It's asked again while the journal is locked, so
 // that it can't miss what an editor has just done.
-fn decide(edit log: Journal, choose: fn(Journal) -> Entry?) -> Bool {
-  if choose(log) is none { return false }
-  Entry { story: id, action, .. } = log.record(choose) else return false
+fn decide(edit journal: Journal, choose: fn(Journal) -> Entry?) -> Bool {
+  if choose(journal) is none { return false }
+  Entry { story: id, action, .. } = journal.record(choose) else return false
   if action is :change(:retire(number)) { Log.line("{id}: retired headline {number}") }
-  stage = log.stories[id].stage
+  stage = journal.stories[id].stage
   if stage is not :running(_) { Log.line("{id}: {system.unquoted_line(stage.describe())}") }
 
   true
 }
 
 // Saves the running trials' counts for the editors.
-pub fn Judge.save_counts(edit self) { @keeper.save(@log, @tracker.trials, @servers) }
+pub fn Judge.save_counts(edit self) { @keeper.save(@journal, @tracker.trials, @servers) }
 
 // Returns the time before which no trial needs events.
 pub fn Judge.needed_from(self) -> Moment { @tracker.needed_from() }

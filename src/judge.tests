@@ -11,8 +11,8 @@ const policy = Policy { max_trials: 1, wait: 10s, duration: 10m, patience: 5m }
 
 // Records that the publisher has accepted the story's newest shares.
 fn accept(id: Str, at: Moment = Moment.epoch()) {
-  var log = Journal.new("trials")
-  _ = log.record(current => {
+  var journal = Journal.new("trials")
+  _ = journal.record(current => {
     Entry { at, story: id, action: :change(:confirm(current.stories[id].version, at)) }
   })
 }
@@ -77,7 +77,7 @@ test "a free slot goes to the first story submitted that the publisher has accep
     }
 
     judge.review([])
-    expect judge.log.stories.all((id, item) => item.holds_slot == admitted.has(id))
+    expect judge.journal.stories.all((id, item) => item.holds_slot == admitted.has(id))
   }
 }
 
@@ -145,15 +145,15 @@ test "status names just the servers that were left out at a verdict, whatever co
     }
 
     _ = tasks.sleep(policy.wait)
-    var reports: List<(Size, Report)> = [(round.source, :advanced(events, Clock.now()))]
+    var polls: List<(Size, PollResult)> = [(round.source, :advanced(events, Clock.now()))]
     down = [0, 1, 2].filter(index => index != round.source and round.is_down[index])
     for index in 0..3 {
-      report: Report = if down.has(index) { :stalled(6m) } else { :advanced([], Clock.now()) }
-      reports.push((Size(index), report))
+      poll: PollResult = if down.has(index) { :stalled(6m) } else { :advanced([], Clock.now()) }
+      polls.push((Size(index), poll))
     }
 
     before = verdict_count()
-    judge.review(reports)
+    judge.review(polls)
     if verdict_count() > before { missed.extend(down) }
     warnings = missed.keys().sorted().map(index => "  judged without server {index + 1}\n").join("")
     for status in [desk.status("trials", none), desk.status("trials", "storm")] {
@@ -171,8 +171,8 @@ fn totals() -> Text {
 
 fn has_line(line: Str) -> Bool { desk.report("trials", "storm").contains("  {line}\n") }
 
-fn Judge.review_and_save(edit self, reports: [(Size, Report)]) {
-  @review(reports)
+fn Judge.review_and_save(edit self, polls: [(Size, PollResult)]) {
+  @review(polls)
   @save_counts()
 }
 
@@ -414,7 +414,7 @@ fn headline_with(text: Str) -> Int? {
 test "whatever happens, the program keeps the report's leader, and only an editor changes that" (
   turns: List<Turn>,
 ) {
-  var judge = start_trial(["A", "B", "C", "D"], 1), history = List<(Size, Report)>()
+  var judge = start_trial(["A", "B", "C", "D"], 1), history = List<(Size, PollResult)>()
   for turn in turns {
     (at, before, counted) = (Clock.now(), headline_with(". 100%"), totals())
     var events = List<Event>()
@@ -442,15 +442,16 @@ test "whatever happens, the program keeps the report's leader, and only an edito
     if before is not none or turn is not :traffic(_) { expect totals() == counted }
     kept = headline_with(". 100%")
     if kept == before or turn is :override(_) { continue }
-    if before is some(number) { expect judge.log.stories["storm"].withdrawn.has(number) }
-    expect kept == (headline_with(", leads") else judge.log.stories["storm"].candidates().first())
+    if before is some(number) { expect judge.journal.stories["storm"].withdrawn.has(number) }
+    expect kept
+      == (headline_with(", leads") else judge.journal.stories["storm"].candidates().first())
   }
 }
 
 test "a restart changes nothing in the report, however the servers' pages divide the trial" (
   traffic: List<[Clicks; 4]>,
 ) {
-  var judge = start_trial(["A", "B", "C", "D"], 1), pages = List<(Size, Report)>()
+  var judge = start_trial(["A", "B", "C", "D"], 1), pages = List<(Size, PollResult)>()
   for clicked in traffic {
     at = Clock.now()
     events = [1, 2, 3, 4].flat_map(n => views(n, 100, at) + clicks(n, clicked[n - 1], at))

@@ -1,11 +1,11 @@
 // Merges one trial's views and clicks, and counts each view once its waiting period is over.
 
 pub data Placement { headline: Int, position: Int }
-pub data View { at: Moment, placement: Placement }
+pub data PlacedView { at: Moment, placement: Placement }
 pub data Tally { views: Size = 0, clicks: Size = 0 }
 
 // What has arrived under one view's id. `clicked_at` is the time of its earliest click.
-pub data Visit { view: View? = none, clicked_at: Moment? = none, is_counted: Bool = false }
+pub data Visit { view: PlacedView? = none, clicked_at: Moment? = none, is_counted: Bool = false }
 
 type Due { at: Moment, id: Text }
 
@@ -93,7 +93,7 @@ fn Visit.earns_click(self, wait: Duration) -> Bool {
 pub fn Ledger.new(wait: Duration) -> Ledger { Ledger { wait } }
 
 // The first view with an id is the one that counts.
-pub fn Ledger.add_view(edit self, id: Str, view: View) {
+pub fn Ledger.add_view(edit self, id: Str, view: PlacedView) {
   claim @visits.has(id)
     and @visit(id) == Visit { ..(old self).visit(id), view: (old self).visit(id).view else view }
   claim every other: Text { other == id or @visit(other) == (old self).visit(other) }

@@ -5,7 +5,7 @@ fn Ledger.tally(self, placement: Placement) -> Tally { @tallies.get(placement) e
 
 test "neither a view nor its click counts until the waiting period is over" {
   var ledger = Ledger.new(60s)
-  ledger.add_view("a", View { at: second(0), placement: top })
+  ledger.add_view("a", PlacedView { at: second(0), placement: top })
   ledger.add_click("a", second(1))
   ledger.settle(second(60) - 1ms)
   expect ledger.tallies.is_empty()
@@ -17,7 +17,7 @@ test "copies that come after a view was counted add nothing, even with another t
   var ledger = Ledger.new(60s)
   for round in 0..3 {
     ledger.add_click("a", second(round + 1))
-    ledger.add_view("a", View {
+    ledger.add_view("a", PlacedView {
       at: second(round),
       placement: Placement { ..top, headline: round },
     })
@@ -42,7 +42,7 @@ test "the tallies depend on what has arrived, and not on its order or its copies
   for step in steps {
     match step {
       :view(id) => {
-        ledger.add_view("{id}", View { at: second(id), placement: placement_of(id) })
+        ledger.add_view("{id}", PlacedView { at: second(id), placement: placement_of(id) })
         seen.add(id)
       }
       :click(id, at) => {

@@ -38,7 +38,7 @@ fn update_for(id: Str, item: Story) -> Update {
 // withdrawal is recorded and the lock has been free, no request has that headline any more.
 pub fn lock_sending(folder: Path, wait: Duration) -> io.Lock { io.lock("{folder}/", wait) }
 
-type Sender { folder: Path, api: web.Client, pace: Duration, log: Journal, line: Outbox }
+type Sender { folder: Path, api: web.Client, pace: Duration, journal: Journal, line: Outbox }
 
 // Returns false if the task was stopped first. A claim can name this, but not `tasks.sleep`.
 fn rest(time: Duration) -> Bool { tasks.sleep(time) is :woke }
@@ -57,7 +57,7 @@ spec fn may_post(pace: Duration) -> Bool {
 pub fn run(folder: Path, api: web.Client, pace: Duration) {
   claim before post(_, _, _) { may_post(pace) }
 
-  var sender = Sender { folder, api, pace, log: Journal.new(folder), line: Outbox.new() }
+  var sender = Sender { folder, api, pace, journal: Journal.new(folder), line: Outbox.new() }
   var pause = pace
   while rest(pause) {
     invariant sender.pace == pace and (pause >= pace or may_post(pace))
@@ -88,8 +88,8 @@ fn Sender.take_turn(edit self) -> Duration {
   // What's sent is a story's newest shares, as read from the journal under the sending lock.
   claim before Journal.refresh(_) { lock_sending(old @folder) returned _ }
   claim before post(_, update, _) {
-    any Journal.refresh(log) returned _ {
-      log.stories.get(update.story) is some(item)
+    any Journal.refresh(journal) returned _ {
+      journal.stories.get(update.story) is some(item)
         and update.version == item.version
         and update.shares.map(share => share.headline) == item.shown()
         and every share in update.shares {
@@ -128,15 +128,15 @@ fn Sender.take_turn(edit self) -> Duration {
 
 // Returns the newest shares of the story whose turn it is.
 fn Sender.next_update(edit self) -> Update? {
-  @log.refresh()
-  id = try @line.next(@log.stories)
-  update_for(id, @log.stories[id])
+  @journal.refresh()
+  id = try @line.next(@journal.stories)
+  update_for(id, @journal.stories[id])
 }
 
 fn Sender.act_on_answer(edit self, update: Update, sent: web.SendResult) {
   id = update.story
   answer = answer_of(update, sent)
-  @line.end_turn(id, @log.stories[id].is_urgent(), answer)
+  @line.end_turn(id, @journal.stories[id].is_urgent(), answer)
   match answer {
     :accepted => @confirm(update)
     :not_on_site(status) => {
@@ -154,7 +154,7 @@ fn Sender.act_on_answer(edit self, update: Update, sent: web.SendResult) {
 // This may start a trial, so the time is read while the journal is locked. With an earlier time,
 // the judge could already have dropped some of the trial's events.
 fn Sender.confirm(edit self, update: Update) {
-  _ = @log.record(_ => {
+  _ = @journal.record(_ => {
     now = Clock.now()
     Entry { at: now, story: update.story, action: :change(:confirm(update.version, now)) }
   })

@@ -3,7 +3,7 @@
 import ./compare
 import ./feed { Event }
 import ./journal { Count }
-import ./ledger { Ledger, Placement, View, Visit }
+import ./ledger { Ledger, Placement, PlacedView, Visit }
 import ./story { Change, Story }
 
 // The trial takes the views from `start` up to `end`.
@@ -52,7 +52,7 @@ pub fn Trial.add(edit self, event: Event) {
         and was.view is none
         and now == Visit {
           ..was,
-          view: View {
+          view: PlacedView {
             at: Moment.from_ms(view.at),
             placement: Placement { headline: view.headline, position: view.position },
           },
@@ -68,7 +68,7 @@ pub fn Trial.add(edit self, event: Event) {
     :view(view) => {
       at = Moment.from_ms(view.at)
       placement = Placement { headline: view.headline, position: view.position }
-      if @start <= at < @end { @evidence.add_view(view.view, View { at, placement }) }
+      if @start <= at < @end { @evidence.add_view(view.view, PlacedView { at, placement }) }
     }
     :click(click) => {
       at = Moment.from_ms(click.at)

@@ -7,28 +7,28 @@ import queue
 import settings
 import tasks
 import web
-import ./feed { Feed, Report }
+import ./feed { Feed, PollResult }
 import ./judge { Judge, Policy }
 import ./publisher
 
-// The judge looks for new stories this often, even if no server reports.
+// The judge looks for new stories this often, even if no poll ends.
 const review_interval = 1s
 
 // Editors have to get the counts within 10 s, and a busy review can take some of that.
 const save_interval = 2s
 
 pub data Options {
-  publisher: cli.Setting,  // the address of the front page's publisher
-  servers: Servers,        // the address of a server that has views and clicks
-  max_trials: Count = 4,   // how many trials may run at once
-  wait: Period = 2m,       // how long after a view its click still counts
-  duration: Period = 30m,  // how long a trial takes views before it gives up
-  patience: Period = 5m,   // how long a silent server holds up the counting
-  pace: Pace = 2s,         // the least time between two requests to the publisher
+  publisher: cli.Setting,      // the address of the front page's publisher
+  servers: Servers,            // the address of a server that has views and clicks
+  max_trials: TrialLimit = 4,  // how many trials may run at once
+  wait: Period = 2m,           // how long after a view its click still counts
+  duration: Period = 30m,      // how long a trial takes views before it gives up
+  patience: Period = 5m,       // how long a silent server holds up the counting
+  pace: Pace = 2s,             // the least time between two requests to the publisher
 }
 
 type Servers = List<cli.Setting> where it.size > 0, "is needed at least once"
-type Count = Int where it >= 1
+type TrialLimit = Int where it >= 1
 type Period = Duration where it > 0s, "must be more than 0s"
 
 // An editor's withdrawal has to be able to take the sending lock between two requests.
@@ -103,10 +103,10 @@ fn run_tasks(folder: Path, options: Options, api: web.Client, servers: [web.Clie
   var saved_at = Clock.monotonic()
   with Needed = NeededFrom { time: decider.needed_from() } {
     // The queue is short, so that a backlog stays on the servers and not in memory.
-    _ = queue.Queue<(Size, Report)>.new(servers.size).with_handle(
-      reports => tasks.all(
+    _ = queue.Queue<(Size, PollResult)>.new(servers.size).with_handle(
+      polls => tasks.all(
         () => while not tasks.is_canceled() {
-          batch = tasks.limit_waits(review_interval, () => queue.pop_many(reports, servers.size))
+          batch = tasks.limit_waits(review_interval, () => queue.pop_many(polls, servers.size))
           decider.review(if take batch is :ok(heard) { heard } else { [] })
           Needed.set(decider.needed_from())
           if Clock.monotonic() - saved_at >= save_interval {
@@ -116,7 +116,7 @@ fn run_tasks(folder: Path, options: Options, api: web.Client, servers: [web.Clie
         },
         () => tasks.each_index(servers.size, index => {
           var reader = Feed.new(index + 1, servers[index], patience)
-          while queue.put(reports, (Size(index), reader.poll(Needed.get()))) {}
+          while queue.put(polls, (Size(index), reader.poll(Needed.get()))) {}
         }),
         () => publisher.run(folder, api, options.pace),
       )
