@@ -89,7 +89,7 @@ pub fn Judge.review(edit self, polls: [(Size, PollResult)]) {
     entry.is_admission()
       or any Progress.horizon(progress, _) returned _ {
         entry.judged_without is some(numbers) and every index, server in progress.servers {
-          numbers.has(index + 1) == (server.silence > progress.patience)
+          numbers.has(index + 1) == (server.counted_silence > progress.patience)
         }
       }
   }

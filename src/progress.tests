@@ -54,7 +54,7 @@ test "two servers that move in steps make a third's silence count once, and in f
     }
 
     progress.stall(2, 1s, at)
-    if second % 10 == 0 { expect progress.servers[2].silence == 1s * second }
+    if second % 10 == 0 { expect progress.servers[2].counted_silence == 1s * second }
   }
 }
 
