@@ -3,21 +3,13 @@
 // later, and then the versions keep it from undoing anything.
 import json
 import server/scenarios {
-  Checkpoint, HostProcess, Peers, checkpoint, main_host, peer_address, run_command, set_peer,
-  set_peer_deadline, wait,
+  Checkpoint, HostProcess, Peers, checkpoint, main_host, run_command, set_peer, wait,
 }
-import ./main
 import ./publisher { Update }
-import ./site { Site, editor, start_worker }
+import ./site { Site, editor, start_worker, with_site }
 
 with scenarios
 with Peers = Site { min_gap: 0s }
-
-fn with_site(scene: fn()) {
-  for name in ["publisher", "views", "clicks"] { _ = peer_address(name) }
-  set_peer_deadline("publisher", publisher.request_timeout)
-  scenarios.run(main.main, autostart: false, settings: ["PUBLISHER_TOKEN=token"], scene)
-}
 
 // Lets time pass, and starts the worker again soon after it ends, as a supervisor would.
 fn supervise(edit worker: HostProcess, time: Duration) {

@@ -2,20 +2,13 @@
 import shlex
 import system
 import server/scenarios {
-  Behavior, Peers, checkpoint, main_host, peer_address, read_file, run_command, set_peer,
-  set_peer_behavior, wait,
+  Behavior, Peers, checkpoint, main_host, read_file, run_command, set_peer, set_peer_behavior, wait,
 }
-import ./main
 import ./publisher
-import ./site { Site, editor, start_worker }
+import ./site { Site, editor, start_worker, with_site }
 
 with scenarios
 with Peers = Site {}
-
-fn with_site(scene: fn()) {
-  _ = peer_address("publisher")
-  scenarios.run(main.main, autostart: false, settings: ["PUBLISHER_TOKEN=token"], scene)
-}
 
 test "stories are published in order and at the pace, and editors' decisions go first" {
   with_site(() => {
@@ -26,6 +19,16 @@ test "stories are published in order and at the pace, and editors' decisions go 
     expect Peers.received.map(one => one.update.story) == ["c", "a", "b", "d"]
     expect Peers.on_page("c") == "B"
       and not run_command("status c").stdout.contains("not published")
+  })
+}
+
+test "without a token, a request has no authorization" {
+  with_site(settings: [], () => {
+    Peers.authorization = none
+    editor("submit storm A B")
+    _ = start_worker()
+    wait(3s)
+    expect Peers.on_page("storm") == "A"
   })
 }
 

@@ -1,9 +1,8 @@
 // These tests run the real worker against servers that write their logs in batches, or go silent.
 import server/scenarios {
-  FakeResponse, HostProcess, PeerRequest, Peers, peer_address, run_command, set_peer, wait,
+  FakeResponse, HostProcess, PeerRequest, Peers, run_command, set_peer, wait,
 }
-import ./main
-import ./site { editor, start_worker }
+import ./site { editor, start_worker, with_site }
 
 // Each server's `until` is the present, rounded down to a step. A frozen server repeats its last.
 shared type Batches {
@@ -23,11 +22,6 @@ Batches is Peers {
 
 with scenarios
 with Peers = Batches {}
-
-fn with_site(scene: fn()) {
-  for name in ["publisher", "views", "clicks"] { _ = peer_address(name) }
-  scenarios.run(main.main, autostart: false, scene)
-}
 
 fn start_trial(patience: Duration) -> HostProcess {
   editor("submit storm A B")

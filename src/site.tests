@@ -2,9 +2,11 @@
 // about what's sent at every request, and the fake readers see what it has published.
 import json
 import server/scenarios {
-  FakeResponse, HostProcess, PeerRequest, Peers, peer_address, run_command, start_command,
+  FakeResponse, HostProcess, PeerRequest, Peers, peer_address, run_command, set_peer_deadline,
+  start_command,
 }
 import ./feed
+import ./main
 import ./publisher { Update }
 
 pub data Received { at: Moment, update: Update }
@@ -25,6 +27,7 @@ fn Layout.place(self, headline: Int, second: Int) -> (Int, Bool) {
 
 pub shared type Site {
   pub layout: Layout = :even,
+  pub authorization: Text? = "Bearer token",
   pub received: List<Received> = [],
   pub banned: Set<Text> = Set(),  // The texts that the publisher must not be sent any more.
   pub min_gap: Duration = 2s,
@@ -42,7 +45,7 @@ pub fn page_at(received: [Received], id: Str, at: Moment) -> Update? {
 }
 
 fn Site.publish(edit self, request: PeerRequest) -> FakeResponse {
-  expect request.route == ["POST", "shares"] and request.header("authorization") == "Bearer token"
+  expect request.route == ["POST", "shares"] and request.header("authorization") == @authorization
   update = json.try_decode<Update>(request.body) else panic("the update is malformed")
   expect not update.shares.any(share => @banned.has(share.text))
   expect update.shares.is_empty() or (update.shares.sum(share => share.share) - 1.0).abs() < 1e-9
@@ -112,15 +115,24 @@ fn Site.events(self, request: PeerRequest) -> FakeResponse {
     }
   }
 
-  FakeResponse { body: json.encode(EventPage { events, until: until * 1000, more: until < now }) }
+  EventPage { events, until: until * 1000, more: until < now }.response()
 }
 
-data EventPage is json.Json { events: List<feed.Event>, until: Int, more: Bool }
+pub data EventPage is json.Json { events: List<feed.Event>, until: Int, more: Bool = false }
+
+pub fn EventPage.response(self) -> FakeResponse { FakeResponse { body: json.encode(self) } }
 
 pub Site is Peers {
   fn respond(edit self, request: PeerRequest) -> FakeResponse {
     if request.peer == "publisher" { @publish(request) } else { @events(request) }
   }
+}
+
+// Runs the scene on a machine that has the program, and can reach the test's `Peers`.
+pub fn with_site(settings: [Str] = ["PUBLISHER_TOKEN=token"], scene: fn()) {
+  for name in ["publisher", "views", "clicks"] { _ = peer_address(name) }
+  set_peer_deadline("publisher", publisher.request_timeout)
+  scenarios.run(main.main, autostart: false, settings: settings, scene)
 }
 
 pub fn start_worker(options: Str = "") -> HostProcess {

@@ -2,18 +2,15 @@
 // clicked a second later, so a view that's counted without a click has lost it in the worker.
 import json
 import server/scenarios {
-  FakeResponse, HostProcess, PeerRequest, Peers, peer_address, run_command, set_peer, wait,
+  FakeResponse, HostProcess, PeerRequest, Peers, run_command, set_peer, wait,
 }
 import ./feed
-import ./main
 import ./publisher { Update }
-import ./site { Received, editor, page_at, start_worker }
+import ./site { EventPage, Received, editor, page_at, start_worker, with_site }
 
 // The server "views" has every view, and "clicks" has every click. Each skew is how many seconds
 // that server's clock is ahead.
 shared type EagerReaders { view_skew: Int = 0, click_skew: Int = 0, received: List<Received> = [] }
-
-data EventPage is json.Json { events: List<feed.Event>, until: Int }
 
 // Each headline on the page gets one view a second.
 fn EagerReaders.events(self, request: PeerRequest) -> FakeResponse {
@@ -37,7 +34,7 @@ fn EagerReaders.events(self, request: PeerRequest) -> FakeResponse {
     }
   }
 
-  FakeResponse { body: json.encode(EventPage { events, until: until * 1000 }) }
+  EventPage { events, until: until * 1000 }.response()
 }
 
 EagerReaders is Peers {
@@ -51,11 +48,6 @@ EagerReaders is Peers {
 
 with scenarios
 with Peers = EagerReaders {}
-
-fn with_site(scene: fn()) {
-  for name in ["publisher", "views", "clicks"] { _ = peer_address(name) }
-  scenarios.run(main.main, autostart: false, scene)
-}
 
 // The story waits behind another, so its first headline has all its views until `free_slot`.
 fn queue_story() {

@@ -2,24 +2,14 @@
 import io
 import json
 import tasks
-import server/scenarios {
-  Peers, main_host, peer_address, read_file, write_file, run_command, set_peer, set_peer_deadline,
-  wait,
-}
+import server/scenarios { Peers, main_host, read_file, write_file, run_command, set_peer, wait }
 import ./journal
-import ./main
-import ./publisher
-import ./site { Site, editor, start_worker }
+import ./site { Site, editor, start_worker, with_site }
 
 with scenarios
 with Peers = Site {}
 
 const quick = "--wait 10s --duration 1m"
-
-fn with_site(scene: fn()) {
-  for name in ["publisher", "views", "clicks"] { _ = peer_address(name) }
-  scenarios.run(main.main, autostart: false, settings: ["PUBLISHER_TOKEN=token"], scene)
-}
 
 fn stage(id: Str) -> Text {
   copy run_command("status {id}").stdout.cut('\n').0.trim_prefix("{id}: ")
@@ -342,7 +332,6 @@ test "whatever fails, the counts are exact and a withdrawn headline stays off th
   with_site(() => {
     // A request that's held up on its way can arrive close behind another.
     (Peers.min_gap, Peers.max_splits) = (0s, 1)
-    set_peer_deadline("publisher", publisher.request_timeout)
     for command in ["a good1 good2", "b good3 poor fair"] { editor("submit {command}") }
     options = "--wait 6s --duration 4s --max-trials 1"
     first = simulate(() => {
