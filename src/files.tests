@@ -1,14 +1,9 @@
 // These tests run the editors' commands on files that are written out in full, to pin what builds
 // have saved.
 import server/scenarios { CommandResult, run_command, write_file }
-import ./main
+import ./journals { journal_path, with_journal }
 
 with scenarios
-
-fn with_journal(lines: [Text], scene: fn()) {
-  journal = lines.join("\n") + "\n"
-  scenarios.run(main.main, autostart: false, files: [("trials/journal.jsonl", journal)], scene)
-}
 
 const trial_start: List<Text> = [
   `{"at":"2027-01-09T09:00:00Z","story":"storm","action":{"submit":["Storm closes schools","No school today","Weather update"]}}`,
@@ -80,6 +75,22 @@ test "if counts.json is damaged or can't be read, a report says so, and has the 
   })
 }
 
+test "a verdict from before there were horizons and leaders is still read" {
+  verdict = `{"at":"2027-01-09T09:32:03Z","story":"storm","action":{"change":"expire"},"counts":[{"headline":2,"position":1,"views":500,"clicks":40}],"judged_without":[2]}`
+  with_journal(trial_start + [verdict], () => {
+    stdout = """
+      storm: no clear difference, headline 1 stays (not published yet)
+        judged without server 2
+        1. 100%       Storm closes schools
+        2. 0%         No school today
+             position 1: 40 of 500 clicked
+        3. 0%         Weather update
+
+      """
+    expect run_command("status storm") == CommandResult { stdout }
+  })
+}
+
 test "a withdrawn headline's words stay withdrawn after it's reworded" {
   edits: List<Text> = [
     `{"at":"2027-01-09T09:02:00Z","story":"storm","action":{"change":{"withdraw":1}}}`,
@@ -96,7 +107,7 @@ test "half a line is dropped if it's the last, and is damage if another follows 
   override = `{"at":"2027-01-09T09:03:00Z","story":"storm","action":{"change":{"override":1}}}`
   with_journal([], () => {
     cut_short = "{trial_start.join("\n")}\n{half}"
-    write_file("trials/journal.jsonl", cut_short)
+    write_file(journal_path, cut_short)
     stdout = """
       storm: running since 2027-01-09T09:00:03.000Z
         nothing counted
@@ -106,7 +117,7 @@ test "half a line is dropped if it's the last, and is damage if another follows 
 
       """
     expect run_command("report storm") == CommandResult { stdout }
-    write_file("trials/journal.jsonl", "{cut_short}\n{override}\n")
+    write_file(journal_path, "{cut_short}\n{override}\n")
     expect run_command("status")
       == CommandResult { exit_code: 3, stderr: "headlines: line 5 of the journal is damaged\n" }
   })

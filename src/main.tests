@@ -3,10 +3,13 @@ import system
 import server/scenarios {
   CommandResult, check_all_or_nothing, check_concurrent, read_file, run_command, write_file,
 }
+import ./journals {
+  Row, change, confirmation, journal_path, started_trial, submission, verdict, with_journal,
+}
 
 with scenarios
 
-const journal_path = "trials/journal.jsonl"
+const second_wins: List<Row> = [(1, 1, 5000, 100), (2, 1, 5000, 400)]
 
 fn with_story(scene: fn()) {
   scenarios.run(main, autostart: false, () => {
@@ -73,16 +76,12 @@ test "a command that's refused records nothing" {
   })
 }
 
-fn with_journal(lines: [Str], scene: fn()) {
-  scenarios.run(main, autostart: false, files: [(journal_path, lines.join("\n") + "\n")], scene)
-}
-
 test "a running story is canceled for good, and the others are left alone" {
   lines = [
-    `{"at":"2027-01-08T09:00:00Z","story":"storm","action":{"submit":["Storm closes schools","No school today","Stay at home"]}}`,
-    `{"at":"2027-01-08T09:00:01Z","story":"storm","action":{"change":"admit"}}`,
-    `{"at":"2027-01-08T09:00:02Z","story":"storm","action":{"change":{"confirm":[2,"2027-01-08T09:00:02Z"]}}}`,
-    `{"at":"2027-01-08T09:00:03Z","story":"vote","action":{"submit":["Council votes","Tax goes up"]}}`,
+    submission("storm", "09:00:00", ["Storm closes schools", "No school today", "Stay at home"]),
+    change("storm", "09:00:01", `"admit"`),
+    confirmation("storm", "09:00:02", 2),
+    submission("vote", "09:00:03", ["Council votes", "Tax goes up"]),
   ]
   with_journal(lines, () => {
     for _ in 0..2 { expect run_command("cancel storm") == CommandResult {} }
@@ -103,7 +102,8 @@ test "a running story is canceled for good, and the others are left alone" {
 }
 
 test "a story that's canceled after a win keeps its counts" {
-  lines = [
+  // These are just as the first builds wrote them.
+  lines: List<Text> = [
     `{"at":"2027-01-08T09:00:00Z","story":"fire","action":{"submit":["Fire at the docks","Docks ablaze"]}}`,
     `{"at":"2027-01-08T09:00:01Z","story":"fire","action":{"change":"admit"}}`,
     `{"at":"2027-01-08T09:00:02Z","story":"fire","action":{"change":{"confirm":[2,"2027-01-08T09:00:02Z"]}}}`,
@@ -125,14 +125,8 @@ test "a story that's canceled after a win keeps its counts" {
 }
 
 test "a story that was canceled before has to be published again" {
-  lines = [
-    `{"at":"2027-01-09T09:00:00Z","story":"storm","action":{"submit":["Storm closes schools","No school today"]}}`,
-    `{"at":"2027-01-09T09:00:01Z","story":"storm","action":{"change":{"confirm":[1,"2027-01-09T09:00:01Z"]}}}`,
-    `{"at":"2027-01-09T09:00:01Z","story":"storm","action":{"change":"admit"}}`,
-    `{"at":"2027-01-09T09:00:03Z","story":"storm","action":{"change":{"confirm":[2,"2027-01-09T09:00:03Z"]}}}`,
-    `{"at":"2027-01-09T09:04:00Z","story":"storm","action":{"change":"cancel"}}`,
-    `{"at":"2027-01-09T09:04:02Z","story":"storm","action":{"change":{"confirm":[3,"2027-01-09T09:04:02Z"]}}}`,
-  ]
+  lines = started_trial("storm", ["Storm closes schools", "No school today"])
+    + [change("storm", "09:04:00", `"cancel"`), confirmation("storm", "09:04:02", 3)]
   with_journal(lines, () => {
     heading = "storm: editor's override, no headline is left"
     headlines = "  1. withdrawn  Storm closes schools\n  2. withdrawn  No school today\n"
@@ -144,16 +138,12 @@ test "a story that was canceled before has to be published again" {
 }
 
 test "a story that's canceled with no headline left has to be published again" {
-  lines = [
-    `{"at":"2027-01-09T09:00:00Z","story":"fire","action":{"submit":["Fire at the docks","Docks ablaze"]}}`,
-    `{"at":"2027-01-09T09:00:01Z","story":"fire","action":{"change":{"confirm":[1,"2027-01-09T09:00:01Z"]}}}`,
-    `{"at":"2027-01-09T09:00:01Z","story":"fire","action":{"change":"admit"}}`,
-    `{"at":"2027-01-09T09:00:03Z","story":"fire","action":{"change":{"confirm":[2,"2027-01-09T09:00:03Z"]}}}`,
-    `{"at":"2027-01-09T09:10:00Z","story":"fire","action":{"change":{"retire":1}},"counts":[{"headline":1,"position":1,"views":5000,"clicks":100},{"headline":2,"position":1,"views":5000,"clicks":400}],"judged_without":[2]}`,
-    `{"at":"2027-01-09T09:10:02Z","story":"fire","action":{"change":{"confirm":[3,"2027-01-09T09:10:02Z"]}}}`,
-    `{"at":"2027-01-09T09:20:00Z","story":"fire","action":{"change":{"withdraw":1}}}`,
-    `{"at":"2027-01-09T09:20:05Z","story":"fire","action":{"change":{"withdraw":2}}}`,
-    `{"at":"2027-01-09T09:20:07Z","story":"fire","action":{"change":{"confirm":[4,"2027-01-09T09:20:07Z"]}}}`,
+  lines = started_trial("fire", ["Fire at the docks", "Docks ablaze"]) + [
+    verdict("fire", "09:10:00", `{"retire":1}`, second_wins, without: [2]),
+    confirmation("fire", "09:10:02", 3),
+    change("fire", "09:20:00", `{"withdraw":1}`),
+    change("fire", "09:20:05", `{"withdraw":2}`),
+    confirmation("fire", "09:20:07", 4),
   ]
   with_journal(lines, () => {
     expect run_command("cancel fire") == CommandResult {}
@@ -171,13 +161,10 @@ test "a story that's canceled with no headline left has to be published again" {
 }
 
 test "a typo is put right in a running trial, which keeps its counts and its clock" {
-  lines = [
-    `{"at":"2027-01-08T09:00:00Z","story":"storm","action":{"submit":["Strom closes schools","No school today","Weather update"]}}`,
-    `{"at":"2027-01-08T09:00:01Z","story":"storm","action":{"change":{"confirm":[1,"2027-01-08T09:00:01Z"]}}}`,
-    `{"at":"2027-01-08T09:00:01Z","story":"storm","action":{"change":"admit"}}`,
-    `{"at":"2027-01-08T09:00:03Z","story":"storm","action":{"change":{"confirm":[2,"2027-01-08T09:00:03Z"]}}}`,
-    `{"at":"2027-01-08T09:10:00Z","story":"storm","action":{"change":{"retire":3}},"counts":[{"headline":1,"position":1,"views":5000,"clicks":260},{"headline":2,"position":1,"views":5000,"clicks":240},{"headline":3,"position":1,"views":5000,"clicks":50}],"judged_without":[]}`,
-    `{"at":"2027-01-08T09:10:02Z","story":"storm","action":{"change":{"confirm":[3,"2027-01-08T09:10:02Z"]}}}`,
+  counts: List<Row> = [(1, 1, 5000, 260), (2, 1, 5000, 240), (3, 1, 5000, 50)]
+  lines = started_trial("storm", ["Strom closes schools", "No school today", "Weather update"]) + [
+    verdict("storm", "09:10:00", `{"retire":3}`, counts, without: []),
+    confirmation("storm", "09:10:02", 3),
   ]
   with_journal(lines, () => {
     expect run_command(`reword storm 1 " Storm closes schools "`) == CommandResult {}
@@ -204,13 +191,9 @@ test "a typo is put right in a running trial, which keeps its counts and its clo
 }
 
 test "there's nothing to publish for a retired headline's new words, or for the same words" {
-  lines = [
-    `{"at":"2027-01-08T09:00:00Z","story":"fire","action":{"submit":["Incidnet at port","Docks ablaze"]}}`,
-    `{"at":"2027-01-08T09:00:01Z","story":"fire","action":{"change":{"confirm":[1,"2027-01-08T09:00:01Z"]}}}`,
-    `{"at":"2027-01-08T09:00:01Z","story":"fire","action":{"change":"admit"}}`,
-    `{"at":"2027-01-08T09:00:03Z","story":"fire","action":{"change":{"confirm":[2,"2027-01-08T09:00:03Z"]}}}`,
-    `{"at":"2027-01-08T09:05:00Z","story":"fire","action":{"change":{"retire":1}},"counts":[{"headline":1,"position":1,"views":5000,"clicks":100},{"headline":2,"position":1,"views":5000,"clicks":400}],"judged_without":[]}`,
-    `{"at":"2027-01-08T09:05:02Z","story":"fire","action":{"change":{"confirm":[3,"2027-01-08T09:05:02Z"]}}}`,
+  lines = started_trial("fire", ["Incidnet at port", "Docks ablaze"]) + [
+    verdict("fire", "09:05:00", `{"retire":1}`, second_wins, without: []),
+    confirmation("fire", "09:05:02", 3),
   ]
   with_journal(lines, () => {
     expect run_command(`reword fire 1 "Incident at port"`) == CommandResult {}

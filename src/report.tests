@@ -1,63 +1,76 @@
 // These tests run `report`, and the commands that choose a headline, on journals that were written
 // before there were leaders.
 import server/scenarios { run_command }
-import ./main
+import ./journals { Row, change, confirmation, started_trial, verdict, with_journal }
 
 with scenarios
 
-const storm: List<Text> = [
-  `{"at":"2027-01-08T09:00:00Z","story":"storm","action":{"submit":["Storm closes schools","No school today","Weather update"]}}`,
-  `{"at":"2027-01-08T09:00:01Z","story":"storm","action":{"change":{"confirm":[1,"2027-01-08T09:00:01Z"]}}}`,
-  `{"at":"2027-01-08T09:00:01Z","story":"storm","action":{"change":"admit"}}`,
-  `{"at":"2027-01-08T09:00:03Z","story":"storm","action":{"change":{"confirm":[2,"2027-01-08T09:00:03Z"]}}}`,
-  `{"at":"2027-01-08T09:10:00Z","story":"storm","action":{"change":{"retire":3}},"counts":[{"headline":1,"position":1,"views":9000,"clicks":450},{"headline":1,"position":2,"views":1000,"clicks":20},{"headline":2,"position":1,"views":1000,"clicks":60},{"headline":2,"position":2,"views":9000,"clicks":270},{"headline":3,"position":1,"views":5000,"clicks":50}],"judged_without":[]}`,
-  `{"at":"2027-01-08T09:10:02Z","story":"storm","action":{"change":{"confirm":[3,"2027-01-08T09:10:02Z"]}}}`,
+const storm_start =
+  started_trial("storm", ["Storm closes schools", "No school today", "Weather update"])
+
+const storm_counts: List<Row> = [
+  (1, 1, 9000, 450),
+  (1, 2, 1000, 20),
+  (2, 1, 1000, 60),
+  (2, 2, 9000, 270),
+  (3, 1, 5000, 50),
 ]
 
-const vote: List<Text> = [
-  `{"at":"2027-01-08T09:00:00Z","story":"vote","action":{"submit":["Council votes","Tax goes up","What the vote costs you"]}}`,
-  `{"at":"2027-01-08T09:00:01Z","story":"vote","action":{"change":{"confirm":[1,"2027-01-08T09:00:01Z"]}}}`,
-  `{"at":"2027-01-08T09:00:01Z","story":"vote","action":{"change":"admit"}}`,
-  `{"at":"2027-01-08T09:00:03Z","story":"vote","action":{"change":{"confirm":[2,"2027-01-08T09:00:03Z"]}}}`,
-  `{"at":"2027-01-08T09:32:03Z","story":"vote","action":{"change":"expire"},"counts":[{"headline":1,"position":1,"views":1000,"clicks":40},{"headline":1,"position":2,"views":3000,"clicks":60},{"headline":2,"position":1,"views":1000,"clicks":50},{"headline":2,"position":2,"views":3000,"clicks":66},{"headline":2,"position":3,"views":4000,"clicks":40},{"headline":3,"position":1,"views":1000,"clicks":44},{"headline":3,"position":2,"views":3000,"clicks":63},{"headline":3,"position":3,"views":4000,"clicks":56}],"judged_without":[2]}`,
-  `{"at":"2027-01-08T09:32:05Z","story":"vote","action":{"change":{"confirm":[3,"2027-01-08T09:32:05Z"]}}}`,
+const storm = storm_start + [
+  verdict("storm", "09:10:00", `{"retire":3}`, storm_counts, without: []),
+  confirmation("storm", "09:10:02", 3),
 ]
 
-const four_stories: List<Text> = [
-  `{"at":"2027-01-08T09:00:00Z","story":"fire","action":{"submit":["Incident at port","Fire at the docks","Docks ablaze"]}}`,
-  `{"at":"2027-01-08T09:00:01Z","story":"fire","action":{"change":{"confirm":[1,"2027-01-08T09:00:01Z"]}}}`,
-  `{"at":"2027-01-08T09:00:01Z","story":"fire","action":{"change":"admit"}}`,
-  `{"at":"2027-01-08T09:00:03Z","story":"fire","action":{"change":{"confirm":[2,"2027-01-08T09:00:03Z"]}}}`,
-  `{"at":"2027-01-08T09:05:00Z","story":"fire","action":{"change":{"retire":1}},"counts":[{"headline":1,"position":1,"views":9000,"clicks":90},{"headline":2,"position":1,"views":9000,"clicks":450},{"headline":3,"position":1,"views":9000,"clicks":600}]}`,
-  `{"at":"2027-01-08T09:05:00Z","story":"fire","action":{"change":{"retire":2}},"counts":[{"headline":1,"position":1,"views":9000,"clicks":90},{"headline":2,"position":1,"views":9000,"clicks":450},{"headline":3,"position":1,"views":9000,"clicks":600}]}`,
-  `{"at":"2027-01-08T09:05:02Z","story":"fire","action":{"change":{"confirm":[4,"2027-01-08T09:05:02Z"]}}}`,
-  `{"at":"2027-01-08T09:06:00Z","story":"flood","action":{"submit":["River levels rise","Town floods","Homes under water"]}}`,
-  `{"at":"2027-01-08T09:06:01Z","story":"flood","action":{"change":{"confirm":[1,"2027-01-08T09:06:01Z"]}}}`,
-  `{"at":"2027-01-08T09:06:01Z","story":"flood","action":{"change":"admit"}}`,
-  `{"at":"2027-01-08T09:06:03Z","story":"flood","action":{"change":{"confirm":[2,"2027-01-08T09:06:03Z"]}}}`,
-  `{"at":"2027-01-08T09:11:00Z","story":"flood","action":{"change":{"retire":1}},"counts":[{"headline":1,"position":1,"views":9000,"clicks":90},{"headline":2,"position":1,"views":9000,"clicks":450},{"headline":3,"position":1,"views":9000,"clicks":600}]}`,
-  `{"at":"2027-01-08T09:11:00Z","story":"flood","action":{"change":{"retire":2}},"counts":[{"headline":1,"position":1,"views":9000,"clicks":90},{"headline":2,"position":1,"views":9000,"clicks":450},{"headline":3,"position":1,"views":9000,"clicks":600}]}`,
-  `{"at":"2027-01-08T09:11:02Z","story":"flood","action":{"change":{"confirm":[4,"2027-01-08T09:11:02Z"]}}}`,
-  `{"at":"2027-01-08T09:12:00Z","story":"flood","action":{"change":{"withdraw":3}}}`,
-  `{"at":"2027-01-08T09:12:02Z","story":"flood","action":{"change":{"confirm":[5,"2027-01-08T09:12:02Z"]}}}`,
-  `{"at":"2027-01-08T09:13:00Z","story":"zoo","action":{"submit":["Panda born","It's a cub"]}}`,
-  `{"at":"2027-01-08T09:13:01Z","story":"zoo","action":{"change":{"confirm":[1,"2027-01-08T09:13:01Z"]}}}`,
-  `{"at":"2027-01-08T09:13:01Z","story":"zoo","action":{"change":"admit"}}`,
-  `{"at":"2027-01-08T09:13:03Z","story":"zoo","action":{"change":{"confirm":[2,"2027-01-08T09:13:03Z"]}}}`,
-  `{"at":"2027-01-08T09:14:00Z","story":"fair","action":{"submit":["Fair opens","Rides are back"]}}`,
-  `{"at":"2027-01-08T09:14:01Z","story":"fair","action":{"change":{"confirm":[1,"2027-01-08T09:14:01Z"]}}}`,
-  `{"at":"2027-01-08T09:14:01Z","story":"fair","action":{"change":"admit"}}`,
-  `{"at":"2027-01-08T09:14:03Z","story":"fair","action":{"change":{"confirm":[2,"2027-01-08T09:14:03Z"]}}}`,
-  `{"at":"2027-01-08T09:45:03Z","story":"zoo","action":{"change":"expire"},"counts":[{"headline":1,"position":1,"views":50,"clicks":3},{"headline":1,"position":2,"views":400,"clicks":1},{"headline":2,"position":1,"views":400,"clicks":17},{"headline":2,"position":2,"views":50,"clicks":1}],"judged_without":[]}`,
-  `{"at":"2027-01-08T09:45:05Z","story":"zoo","action":{"change":{"confirm":[3,"2027-01-08T09:45:05Z"]}}}`,
-  `{"at":"2027-01-08T09:46:03Z","story":"fair","action":{"change":"expire"},"counts":[{"headline":1,"position":1,"views":99,"clicks":1},{"headline":2,"position":1,"views":150,"clicks":6},{"headline":2,"position":2,"views":500,"clicks":10}],"judged_without":[]}`,
-  `{"at":"2027-01-08T09:46:05Z","story":"fair","action":{"change":{"confirm":[3,"2027-01-08T09:46:05Z"]}}}`,
+const vote_counts: List<Row> = [
+  (1, 1, 1000, 40),
+  (1, 2, 3000, 60),
+  (2, 1, 1000, 50),
+  (2, 2, 3000, 66),
+  (2, 3, 4000, 40),
+  (3, 1, 1000, 44),
+  (3, 2, 3000, 63),
+  (3, 3, 4000, 56),
 ]
 
-fn with_journal(lines: [Text], scene: fn()) {
-  journal = lines.join("\n") + "\n"
-  scenarios.run(main.main, autostart: false, files: [("trials/journal.jsonl", journal)], scene)
+const vote = started_trial("vote", ["Council votes", "Tax goes up", "What the vote costs you"]) + [
+  verdict("vote", "09:32:03", `"expire"`, vote_counts, without: [2]),
+  confirmation("vote", "09:32:05", 3),
+]
+
+// Headline 3 wins in that minute, and headline 2 is the better of the two that are retired.
+fn win_for_third(id: Str, minute: Str) -> List<Text> {
+  counts: List<Row> = [(1, 1, 9000, 90), (2, 1, 9000, 450), (3, 1, 9000, 600)]
+  [
+    verdict(id, "{minute}:00", `{"retire":1}`, counts),
+    verdict(id, "{minute}:00", `{"retire":2}`, counts),
+    confirmation(id, "{minute}:02", 4),
+  ]
 }
+
+const fire = started_trial("fire", ["Incident at port", "Fire at the docks", "Docks ablaze"])
+  + win_for_third("fire", "09:05")
+
+const flood = started_trial(
+  "flood",
+  ["River levels rise", "Town floods", "Homes under water"],
+  "09:06",
+)
+  + win_for_third("flood", "09:11")
+  + [change("flood", "09:12:00", `{"withdraw":3}`), confirmation("flood", "09:12:02", 5)]
+
+const zoo_counts: List<Row> = [(1, 1, 50, 3), (1, 2, 400, 1), (2, 1, 400, 17), (2, 2, 50, 1)]
+const fair_counts: List<Row> = [(1, 1, 99, 1), (2, 1, 150, 6), (2, 2, 500, 10)]
+
+const four_stories = fire
+  + flood
+  + started_trial("zoo", ["Panda born", "It's a cub"], "09:13")
+  + started_trial("fair", ["Fair opens", "Rides are back"], "09:14")
+  + [
+    verdict("zoo", "09:45:03", `"expire"`, zoo_counts, without: []),
+    confirmation("zoo", "09:45:05", 3),
+    verdict("fair", "09:46:03", `"expire"`, fair_counts, without: []),
+    confirmation("fair", "09:46:05", 3),
+  ]
 
 fn output_of(command: Str) -> Text {
   result = run_command(command)
@@ -83,7 +96,7 @@ test "a report has every headline's totals, and the candidates' fair rates" {
 }
 
 test "a report has no totals until a view is counted" {
-  with_journal(storm[..4], () => {
+  with_journal(storm_start, () => {
     expected = """
       storm: running since 2027-01-08T09:00:03.000Z
         nothing counted
@@ -97,9 +110,8 @@ test "a report has no totals until a view is counted" {
 }
 
 test "a verdict that has no view of the story's headlines has nothing counted" {
-  counts = each("[]", `[{"headline":4,"position":1,"views":5,"clicks":1}]`)
-  verdict = `{"at":"2027-01-08T09:32:03Z","story":"storm","action":{"change":"expire"},"counts":`
-  with_journal(storm[..4] + [verdict + counts + `}`], () => {
+  counts: List<Row> = if each(true, false) { [] } else { [(4, 1, 5, 1)] }
+  with_journal(storm_start + [verdict("storm", "09:32:03", `"expire"`, counts)], () => {
     report = output_of("report storm")
     expect report.lines()[1] == "  nothing counted" and not report.contains("clicked")
   })
