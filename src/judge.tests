@@ -1,3 +1,4 @@
+// These tests run the judge and the editors' commands on a fake disk. The helpers come first.
 import io
 import sim
 import system { FakeDisk }
@@ -15,6 +16,89 @@ fn accept(id: Str, at: Moment = Moment.epoch()) {
   _ = journal.record(current => {
     Entry { at, story: id, action: :change(:confirm(current.stories[id].version, at)) }
   })
+}
+
+fn start_trial(headlines: List<Text>, server_count: Size, rules: Policy = policy) -> Judge {
+  desk.submit("trials", "storm", headlines)
+  accept("storm")
+  var judge = Judge.new("trials", rules, server_count)
+  judge.review([])
+  accept("storm", Moment.from_ms(Clock.now().ms()))
+  judge
+}
+
+fn Judge.review_and_save(edit self, polls: [(Size, PollResult)]) {
+  @review(polls)
+  @save_counts()
+}
+
+fn views(headline: Int, count: Size, at: Moment) -> List<Event> {
+  List.filled_by(count, number => {
+    view = "{at}-{headline}-{number}"
+    Event.view(feed.View { story: "storm", view, at: at.ms(), headline, position: 1 })
+  })
+}
+
+// Returns a click, after that delay, on each of the first of those views.
+fn clicks(headline: Int, count: Size, at: Moment, delay: Duration = 0s) -> List<Event> {
+  List.filled_by(count, number => {
+    Event.click(Click { story: "storm", view: "{at}-{headline}-{number}", at: (at + delay).ms() })
+  })
+}
+
+// Both headlines get 100 views, of which 5 and 8 are clicked.
+fn close_race(at: Moment) -> List<Event> {
+  views(1, 100, at) + views(2, 100, at) + clicks(1, 5, at) + clicks(2, 8, at)
+}
+
+// Headline 3 clearly loses to the other two.
+fn rout(at: Moment) -> List<Event> {
+  [1, 2, 3].flat_map(number => views(number, 100, at)) + clicks(1, 91, at) + clicks(2, 90, at)
+}
+
+// That headline gets so many clicks, and the other of the first two gets none.
+fn streak(headline: Int, count: Size, at: Moment) -> List<Event> {
+  views(1, 100, at) + views(2, 100, at) + clicks(headline, count, at)
+}
+
+// Returns a judge that has saved the counts of a close race.
+fn count_close_race() -> Judge {
+  var judge = start_trial(["A", "B", "C"], 1)
+  at = Clock.now()
+  _ = tasks.sleep(1m)
+  events = close_race(at) + views(3, 100, at) + clicks(3, 9, at)
+  judge.review_and_save([(0, :advanced(events, Clock.now()))])
+  judge
+}
+
+type Ending = override | withdrawals | cancel
+
+fn end_trial(ending: Ending) {
+  match ending {
+    :override => desk.override("trials", "storm", 1)
+    :withdrawals => for number in 2..=3 { desk.withdraw("trials", "storm", number) }
+    :cancel => desk.cancel("trials", "storm")
+  }
+}
+
+fn status() -> Text { desk.status("trials", "storm") }
+
+fn verdict_count() -> Int { io.read_text("trials/journal.jsonl").count(`"counts"`) }
+
+// Returns the clicks and views that the report has for each headline.
+fn totals() -> Text {
+  report = desk.report("trials", "storm")
+  lines = report.lines().filter(line => line.contains(" clicked"))
+  lines.map(line => copy line.cut_text(" clicked").0.trim()).join(", ")
+}
+
+fn has_line(line: Str) -> Bool { desk.report("trials", "storm").contains("  {line}\n") }
+
+// Returns the number of the headline whose two lines in the report have that text.
+fn headline_with(text: Str) -> Int? {
+  report = desk.report("trials", "storm")
+  index = try report.lines()[2..].find_where(line => line.contains(text))
+  1 + if report.contains("nothing counted") { index } else { index / 2 }
 }
 
 test "a trial that starts while the judge is held up keeps its first events" {
@@ -81,31 +165,6 @@ test "a free slot goes to the first story submitted that the publisher has accep
   }
 }
 
-fn start_trial(headlines: List<Text>, server_count: Size, rules: Policy = policy) -> Judge {
-  desk.submit("trials", "storm", headlines)
-  accept("storm")
-  var judge = Judge.new("trials", rules, server_count)
-  judge.review([])
-  accept("storm", Moment.from_ms(Clock.now().ms()))
-  judge
-}
-
-fn views(headline: Int, count: Size, at: Moment) -> List<Event> {
-  List.filled_by(count, number => {
-    view = "{at}-{headline}-{number}"
-    Event.view(feed.View { story: "storm", view, at: at.ms(), headline, position: 1 })
-  })
-}
-
-// Returns a click, after that delay, on each of the first of those views.
-fn clicks(headline: Int, count: Size, at: Moment, delay: Duration = 0s) -> List<Event> {
-  List.filled_by(count, number => {
-    Event.click(Click { story: "storm", view: "{at}-{headline}-{number}", at: (at + delay).ms() })
-  })
-}
-
-fn verdict_count() -> Int { io.read_text("trials/journal.jsonl").count(`"counts"`) }
-
 test "a server that's back decides nothing with just the first page of its backlog" {
   var judge = start_trial(["A", "B"], 2)
   at = Clock.now()
@@ -156,29 +215,10 @@ test "status names just the servers that were left out at a verdict, whatever co
     judge.review(polls)
     if verdict_count() > before { missed.extend(down) }
     warnings = missed.keys().sorted().map(index => "  judged without server {index + 1}\n").join("")
-    for status in [desk.status("trials", none), desk.status("trials", "storm")] {
-      expect (status.cut('\n').1 else "").starts_with("{warnings}  1. ")
+    for shown in [desk.status("trials", none), status()] {
+      expect (shown.cut('\n').1 else "").starts_with("{warnings}  1. ")
     }
   }
-}
-
-// Returns the clicks and views that the report has for each headline.
-fn totals() -> Text {
-  report = desk.report("trials", "storm")
-  lines = report.lines().filter(line => line.contains(" clicked"))
-  lines.map(line => copy line.cut_text(" clicked").0.trim()).join(", ")
-}
-
-fn has_line(line: Str) -> Bool { desk.report("trials", "storm").contains("  {line}\n") }
-
-fn Judge.review_and_save(edit self, polls: [(Size, PollResult)]) {
-  @review(polls)
-  @save_counts()
-}
-
-// Both headlines get 100 views, of which 5 and 8 are clicked.
-fn close_race(at: Moment) -> List<Event> {
-  views(1, 100, at) + views(2, 100, at) + clicks(1, 5, at) + clicks(2, 8, at)
 }
 
 test "fresh counts have only the views whose waiting period is over, and say when they were taken" {
@@ -193,7 +233,7 @@ test "fresh counts have only the views whose waiting period is over, and say whe
   _ = tasks.sleep(1m)
   judge.review_and_save([(0, :stalled(1m))])
   expect totals() == "5 of 100, 8 of 100, 0 of 0" and has_line("counted at {at + 10s}")
-  expect desk.status("trials", "storm").contains("B\n       position 1: 8 of 100 clicked\n")
+  expect status().contains("B\n       position 1: 8 of 100 clicked\n")
 }
 
 test "the earlier counts stay while a restarted worker catches up" {
@@ -225,11 +265,6 @@ test "the earlier counts stay, and name the servers that they lack, while those 
   expect totals() == "9 of 100, 8 of 100" and has_line("counted at {now}, without server 1")
 }
 
-// Headline 3 clearly loses to the other two.
-fn rout(at: Moment) -> List<Event> {
-  [1, 2, 3].flat_map(number => views(number, 100, at)) + clicks(1, 91, at) + clicks(2, 90, at)
-}
-
 test "a verdict's counts and fresh ones replace each other, even if the server is an hour late" {
   var judge = start_trial(["A", "B", "C"], 1)
   at = Clock.now()
@@ -249,26 +284,6 @@ test "a new journal's trial doesn't get the counts of an old one with the same i
   io.remove("trials/journal.jsonl")
   _ = start_trial(["C", "D"], 1)
   expect has_line("nothing counted")
-}
-
-// Returns a judge that has saved the counts of a close race.
-fn count_close_race() -> Judge {
-  var judge = start_trial(["A", "B", "C"], 1)
-  at = Clock.now()
-  _ = tasks.sleep(1m)
-  events = close_race(at) + views(3, 100, at) + clicks(3, 9, at)
-  judge.review_and_save([(0, :advanced(events, Clock.now()))])
-  judge
-}
-
-type Ending = override | withdrawals | cancel
-
-fn end_trial(ending: Ending) {
-  match ending {
-    :override => desk.override("trials", "storm", 1)
-    :withdrawals => for number in 2..=3 { desk.withdraw("trials", "storm", number) }
-    :cancel => desk.cancel("trials", "storm")
-  }
 }
 
 test "a trial that an editor ends keeps its newest counts for good" {
@@ -294,15 +309,6 @@ test "withdrawing an editor's choice leaves the leader by the counts that were k
   io.remove("trials/counts.json")
   desk.withdraw("trials", "storm", 1)
   expect has_line("3. 100%       C") and has_line("9 of 100 clicked, fair rate 9.00%, leads")
-}
-
-// That headline gets so many clicks, and the other of the first two gets none.
-fn streak(headline: Int, count: Size, at: Moment) -> List<Event> {
-  views(1, 100, at) + views(2, 100, at) + clicks(headline, count, at)
-}
-
-fn stage() -> Text {
-  copy desk.status("trials", "storm").cut('\n').0.trim_prefix("storm: ")
 }
 
 test "a restarted worker gives no verdict on the part of a trial that it has read again" {
@@ -331,7 +337,7 @@ test "a restarted worker gives its verdict just as it catches up, even that time
   judge.review_and_save([(0, :advanced(close_race(at), at + 4m - 1ms))])
   expect verdict_count() == 0
   judge.review([(0, :advanced([], at + 4m))])
-  expect stage().starts_with("no clear difference, headline 2 stays")
+  expect status().starts_with("storm: no clear difference, headline 2 stays")
 }
 
 test "without a file of counts, a restarted worker waits for those of the last verdict" {
@@ -345,7 +351,7 @@ test "without a file of counts, a restarted worker waits for those of the last v
   judge.review([(0, :advanced(pages[0], at + 1m))])
   expect verdict_count() == 1 and totals() == "90 of 200, 80 of 200, 0 of 200"
   judge.review([(0, :advanced(pages[1] + views(1, 900, at + 1m), at + 2m))])
-  expect stage().starts_with("headline 2 won")
+  expect status().starts_with("storm: headline 2 won")
 }
 
 test "if the file of counts can't be read, verdicts wait only until the worker's own start" {
@@ -357,7 +363,7 @@ test "if the file of counts can't be read, verdicts wait only until the worker's
   judge.review([(0, :advanced(streak(1, 90, at), at + 1m))])
   expect verdict_count() == 0
   judge.review([(0, :advanced([], Clock.now()))])
-  expect stage().starts_with("headline 1 won")
+  expect status().starts_with("storm: headline 1 won")
 }
 
 test "counts that are dated far in the future don't keep a trial from ending" {
@@ -372,7 +378,8 @@ test "counts that are dated far in the future don't keep a trial from ending" {
   expect verdict_count() == 0
   _ = tasks.sleep(policy.duration)
   judge.review_and_save([(0, :advanced([], Clock.now()))])
-  expect stage().starts_with("no clear difference") and totals() == "90 of 100, 0 of 100, 0 of 0"
+  expect status().starts_with("storm: no clear difference")
+    and totals() == "90 of 100, 0 of 100, 0 of 0"
 }
 
 test "a damaged file of counts gives way to the last verdict's, and is replaced" {
@@ -403,13 +410,6 @@ type Turn =
   | withdraw(Number)
   | withdraw_kept
   | override(Number)
-
-// Returns the number of the headline whose two lines in the report have that text.
-fn headline_with(text: Str) -> Int? {
-  report = desk.report("trials", "storm")
-  index = try report.lines()[2..].find_where(line => line.contains(text))
-  1 + if report.contains("nothing counted") { index } else { index / 2 }
-}
 
 test "whatever happens, the program keeps the report's leader, and only an editor changes that" (
   turns: List<Turn>,

@@ -50,11 +50,9 @@ fn win_for_third(id: Str, minute: Str) -> List<Text> {
 const fire = started_trial("fire", ["Incident at port", "Fire at the docks", "Docks ablaze"])
   + win_for_third("fire", "09:05")
 
-const flood = started_trial(
-  "flood",
-  ["River levels rise", "Town floods", "Homes under water"],
-  "09:06",
-)
+const flood_headlines: List<Text> = ["River levels rise", "Town floods", "Homes under water"]
+
+const flood = started_trial("flood", flood_headlines, "09:06")
   + win_for_third("flood", "09:11")
   + [change("flood", "09:12:00", `{"withdraw":3}`), confirmation("flood", "09:12:02", 5)]
 
