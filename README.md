@@ -111,8 +111,8 @@ no leader, the first candidate does. Choices that were made before there were le
 doesn't go by the fair rates, so the headline that leads can still be retired.
 
 About every 2 s, the worker replaces counts.json, beside the journal, with the running trials'
-counts, so editors have them within 10 s. "counted at" says when it took them, and adds ", without
-server N" for each one that was left out. The earlier counts stay while a restarted worker or a
+counts, so editors have them within 10 s. "counted at" says when it took them, and names each server
+that was left out, as in "without server 2". The earlier counts stay while a restarted worker or a
 returning server catches up. The trial gets no verdict until then. However a trial ends, its newest
 counts go into the journal for good. If counts.json can't be read, the command says so and goes on
 with the last verdict's counts.
