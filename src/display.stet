@@ -59,7 +59,8 @@ fn position_lines(counts: [Count], number: Int) -> Text {
 
 fn total_line(counts: [Count], number: Int, rates: FairRates?) -> Text {
   own = counts.filter(count => count.headline == number)
-  var line = "       {own.sum(count => count.clicks)} of {own.sum(count => count.views)} clicked"
+  (clicks, views) = (own.sum(count => i128(count.clicks)), own.sum(count => i128(count.views)))
+  var line = "       {clicks} of {views} clicked"
   if rates?.percentage(number) is some(rate) { line.add(", fair rate {rate}") }
   if rates?.leader() == number { line.add(", leads") }
   line + "\n"

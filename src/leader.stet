@@ -229,8 +229,10 @@ pub fn FairRates.leader(self) -> Int {
 pub fn FairRates.percentage(self, headline: Int) -> Text? {
   score = try @scores.first_where(score => score.headline == headline)
   rounded = score.points.mul_int(10_000).div_rounded(@scale, :half_up)
-  hundredths = rounded?.to_int() else panic("a rate is from 0 to 100%")
-  "{hundredths / 100}.{(hundredths % 100).zero_pad(2)}%"
+
+  // A file that was edited may have far more clicks than views.
+  hundredths = rounded?.to_i128() else panic("a rate is no larger than a count of clicks")
+  "{hundredths / 100}.{Int(hundredths % 100).zero_pad(2)}%"
 }
 
 pub fn leader_of(counts: [Count], candidates: [Int]) -> Int? {

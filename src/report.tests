@@ -220,3 +220,13 @@ test "an entry that keeps a headline which isn't a candidate is damage" {
   entry = `{"at":"2027-01-08T09:32:03Z","story":"storm","action":{"change":"expire"},"leader":3}`
   with_journal(storm + [entry], () => { expect run_command("report storm").exit_code == 3 })
 }
+
+test "counts that someone has made far too large don't crash a report" {
+  huge = Int.max_value()
+  counts: List<Row> = [(1, 1, 500, 2), (2, 1, 5000, huge), (3, 1, huge, huge), (3, 2, huge, huge)]
+  with_journal(storm_start + [verdict("storm", "09:10:00", `{"retire":3}`, counts)], () => {
+    report = output_of("report storm")
+    expect report.contains(" {huge} of 5000 clicked, fair rate 184467440737095516.14%, leads\n")
+    expect report.contains(" 18446744073709551614 of 18446744073709551614 clicked\n")
+  })
+}
